@@ -1,0 +1,40 @@
+// One line of kindling, as it was drawn.
+import ./point { Point }
+
+// No kindling is thinner or thicker than this, whether it was drawn so or tuned.
+pub const thinnest = 2
+pub const thickest = 16
+
+// A stroke's points are at most this far apart, across and down.
+pub const longest_step = 10
+
+pub type Thickness = Int where thinnest <= it <= thickest
+
+pub type Stroke { pub readonly thickness: Thickness, pub readonly points: List<Point> }
+  claim @points.size > 0
+
+pub fn Stroke.new(thickness: Thickness, first: Point) -> Stroke {
+  Stroke { thickness, points: [first] }
+}
+
+// Straight lines from each corner to the next.
+pub fn Stroke.through(thickness: Thickness, corners: [Point]) -> Stroke {
+  require corners.size > 0
+
+  var stroke = Stroke(thickness, corners[0])
+  for corner in corners[1..] { stroke.extend_to(corner) }
+  stroke
+}
+
+pub fn Stroke.tip(self) -> Point { @points[@points.size - 1] }
+
+// Goes on in a straight line, in even steps.
+pub fn Stroke.extend_to(edit self, target: Point) {
+  from = @tip()
+  steps = max((target.x - from.x).abs(), (target.y - from.y).abs()).ceil_div(longest_step)
+  for step in 1..=steps { @points.push(from.toward(target, F64(step) / F64(steps))) }
+}
+
+pub fn Stroke.passes_within(self, reach: Int, place: Point) -> Bool {
+  @points.any(point => point.is_within(reach, place))
+}
