@@ -1,3 +1,4 @@
+import ./network { Network }
 import ./point { Point }
 import ./stroke { Stroke, Thickness }
 
@@ -5,4 +6,21 @@ pub fn at(x: Int, y: Int) -> Point { Point { x, y } }
 
 pub fn line(corners: [(Int, Int)], thickness: Thickness = 5) -> Stroke {
   Stroke.through(thickness, corners.map(((x, y)) => at(x, y)))
+}
+
+// A stretch between two of twelve places. There are so few that generated ones form loops, ties
+// and islands.
+pub type Peg = Int where 0 <= it < 12
+pub data Link { from: Peg, to: Peg, thickness: Thickness }
+
+pub fn peg_place(peg: Peg) -> Point { at(peg % 4 * 30, peg / 4 * 40) }
+
+pub fn network_of(links: [Link]) -> Network {
+  var network = Network()
+  network.lay(peg_place(0), peg_place(1), 5)
+  for link in links {
+    network.lay(peg_place(link.from), peg_place(link.to), link.thickness)
+  }
+
+  network
 }

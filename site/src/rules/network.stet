@@ -1,0 +1,64 @@
+// The kindling as fire sees it: straight stretches that meet at joints.
+import ./point { Point }
+import ./stroke { Thickness }
+
+// A stretch's length is in tenths of the floor's unit, so that short ones aren't rounded much.
+pub const length_scale = 10
+
+// `from` and `to` are positions among the network's joints. Fire can cross in either direction.
+pub data Stretch { from: Int, to: Int, length: Int, drawn_thickness: Thickness } where length > 0
+
+pub fn Stretch.ends_at(self, joint: Int) -> Bool { @from == joint or @to == joint }
+
+pub fn Stretch.other_end(self, joint: Int) -> Int {
+  if joint == @from { @to } else { @from }
+}
+
+pub type Network {
+  pub readonly joints: List<Point> = [],
+  pub readonly stretches: List<Stretch> = [],
+  // For each joint, the positions of the stretches that end there.
+  pub readonly exits: List<List<Int>> = [],
+  joints_by_place: Map<Point, Int> = Map(),
+}
+  claim @exits.size == @joints.size
+  claim every _, joint in @joints_by_place { 0 <= joint < @joints.size }
+  claim every i, stretch in @stretches {
+    0 <= stretch.from < @joints.size
+      and 0 <= stretch.to < @joints.size
+      and @exits[stretch.from].has(i)
+      and @exits[stretch.to].has(i)
+  }
+  claim every joint, exits in @exits {
+    every i in exits { 0 <= i < @stretches.size and @stretches[i].ends_at(joint) }
+  }
+
+pub fn Network.new() -> Network { Network {} }
+
+pub fn Network.has_joint(self, joint: Int) -> Bool { 0 <= joint < @joints.size }
+
+pub fn Network.joint_at(self, place: Point) -> Int? {
+  claim if result is some(joint) { @has_joint(joint) }
+
+  @joints_by_place.get(place)
+}
+
+// Lays a straight stretch, which meets any others that end in the same places.
+pub fn Network.lay(edit self, from_place: Point, to_place: Point, thickness: Thickness) {
+  if from_place == to_place { return }
+  from = @find_or_add_joint(from_place)
+  to = @find_or_add_joint(to_place)
+  length = (from_place.distance(to_place) * F64(length_scale)).round().to_int_clamped(low: 1)
+  position = @stretches.size
+  @stretches.push(Stretch { from, to, length, drawn_thickness: thickness })
+  @exits[from].push(position)
+  @exits[to].push(position)
+}
+
+fn Network.find_or_add_joint(edit self, place: Point) -> Int {
+  if @joint_at(place) is some(joint) { return joint }
+  @joints_by_place[place] = @joints.size
+  @joints.push(place)
+  @exits.push([])
+  @joints.size - 1
+}
