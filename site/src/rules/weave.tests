@@ -1,0 +1,61 @@
+import ./fire { fuel_as_drawn, ignite }
+import ./helpers { at, line }
+
+fn arrival(strokes: [Stroke], from: Point, to: Point) -> Int? {
+  network = weave(strokes)
+  start = network.joint_at(from) else panic("the start isn't on a line")
+  end = network.joint_at(to) else panic("the end isn't on a line")
+  ignite(network, fuel_as_drawn(network), start).arrivals[end]
+}
+
+const base = line([(0, 100), (200, 100)])
+
+test "fire turns the corner exactly where two lines cross" {
+  expect arrival([base, line([(55, 3), (55, 203)])], at(0, 100), at(55, 3)) == (55 + 97) * 50
+}
+
+test "fire takes the short cut where a line crosses itself" {
+  knot = line([(0, 100), (200, 100), (200, 205), (105, 205), (105, 5)])
+  expect arrival([knot], at(0, 100), at(105, 5)) == (105 + 95) * 50
+}
+
+test "lines are joined if their edges touch, and not across a gap" {
+  expect arrival([base, line([(55, 107), (55, 207)])], at(0, 100), at(55, 207)) == (55 + 107) * 50
+  expect arrival([base, line([(55, 108), (55, 208)])], at(0, 100), at(55, 208)) is none
+}
+
+test "a line that overlaps another's end carries the fire on" {
+  expect arrival([base, line([(155, 100), (305, 100)])], at(0, 100), at(305, 100)) == 305 * 50
+}
+
+test "crossing adds no kindling, and loses none" {
+  expect weave([base, line([(55, 3), (55, 203)])]).stretches.sum(it => it.length) == 4000
+}
+
+type Near = Int where 0 <= it <= 120
+
+test "the grid finds every contact that trying all pairs does" (
+  ends: List<(Near, Near, Near, Near)>,
+) {
+  segments = segments_of(
+    ends[..min(ends.size, 8)].map(((a, b, c, d)) => line([(a, b), (c, d)], thickness: 16))
+  )
+  var count = 0
+  for second in 0..segments.size {
+    for first in 0..second {
+      if contact_of(segments, first, second) is not none { count += 1 }
+    }
+  }
+
+  expect contacts_between(segments).size == count
+}
+
+test "a line from side to side always lights one from top to bottom" (
+  a: Near,
+  b: Near,
+  c: Near,
+  d: Near,
+) {
+  strokes = [line([(0, a), (120, b)], thickness: 2), line([(c, 0), (d, 120)], thickness: 2)]
+  expect arrival(strokes, at(0, a), at(d, 120)) is not none
+}
