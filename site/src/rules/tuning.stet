@@ -35,7 +35,7 @@ fn largest_group(
   to_beat: Int,
 ) -> List<Int> {
   if chosen.size + rest.size <= to_beat { return [] }
-  next = rest.first() else return chosen
+  next = rest.first() else return copy chosen
   var best = List<Int>()
   larger = chosen + [next]
   if schedule_for(network, leeway, start, larger) is not none {
