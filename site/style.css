@@ -8,12 +8,13 @@
   --frost: #8fd0ff;
 }
 
-body { background: #120b08 }
+html, body { background: #120b08 }
 
 .bakery {
   /* The oven is as wide as it can be while its controls still fit in the window. */
   --oven-width: max(40rem, (100dvh - 14rem) * 1.5);
   max-width: calc(var(--oven-width) + 23rem);
+  background: none;
   margin: auto;
   padding: 0.9rem 1.25rem;
 }
@@ -47,6 +48,11 @@ main { display: grid; grid-template-columns: minmax(0, 1fr) 19rem; gap: 1.5rem; 
 .marks { position: absolute; inset: -0.5rem 0.5rem auto }
 .marks span { position: absolute; width: 0.5rem; height: 0.5rem; background: var(--gold); translate: -50%; rotate: 45deg }
 .marks .astray { background: var(--frost) }
+
+.summary { color: var(--gold); font: 1.2rem var(--font-heading) }
+.spots { display: grid; gap: 0.4rem; margin: 0; padding-inline-start: 1.4rem }
+.spots ::marker { font-weight: bold }
+.spots .astray { color: var(--frost) }
 
 @media (max-width: 60rem) {
   .bakery { padding: 0.75rem }

@@ -1,4 +1,4 @@
-import test_tabs { css, open_tab, wait }
+import test_tabs { BrowserTab, css, open_tab, wait }
 
 with test_tabs
 
@@ -18,4 +18,76 @@ test "the show plays, pauses, ends and can be lit again" {
   wait(1s)
   tab.click("Rewind")
   expect tab.value("Time") == "0" and tab.is_visible("Light it")
+}
+
+fn scale(tab: BrowserTab) -> F64 { tab.bounding_box(css("#floor")).width / 1200.0 }
+
+fn drag_through(tab: BrowserTab, places: [(F64, F64)]) {
+  for i, place in places {
+    tab.point_at(css("#floor"), place.0 * scale(tab), place.1 * scale(tab))
+    if i == 0 { tab.pointer_down() }
+  }
+
+  tab.pointer_up()
+}
+
+// Arms of 100 and 400 leave the salamander, and a third line touches neither. Each has a spot.
+fn open_corner() -> BrowserTab {
+  tab = open_tab("/")
+  tab.click("Clear the floor")
+  drag_through(tab, [(300.0, 300.0), (300.0, 200.0), (700.0, 200.0)])
+  drag_through(tab, [(300.0, 700.0), (700.0, 700.0)])
+  tab.click("Salamander")
+  drag_through(tab, [(300.0, 200.0)])
+  tab.click("Spots")
+  for place in [(300.0, 300.0), (700.0, 200.0), (700.0, 700.0)] { drag_through(tab, [place]) }
+  tab
+}
+
+test "spots are brought into time, and those that can't be are pointed out" {
+  tab = open_corner()
+  expect tab.texts(css(".summary")) == ["2 of 3 spots will flare at 1.00 s."]
+  expect tab.texts(css(".spots li")) == [
+    "In time (0.50 s as drawn)",
+    "In time (2.00 s as drawn)",
+    "Unlit. No line joins it to the salamander.",
+  ]
+  drag_through(tab, [(500.0, 200.0)])
+  expect tab.texts(css(".spots li"))[3]
+    == "0.50 s early. No thickness brings it into time with the rest."
+  tab.click("Tune the thickness")
+  expect tab.texts(css(".spots li"))[0] == "1.50 s early."
+}
+
+test "a joined line turns to ash, an island stays as it is, and an edit rewinds the show" {
+  tab = open_corner()
+  unit = scale(tab)
+  island = tab.color_at(css("#floor"), 450.0 * unit, 700.0 * unit)
+  expect island.b > island.r
+  expect tab.color_at(css("#floor"), 450.0 * unit, 200.0 * unit).r > 220
+  tab.type("Time", "350")
+  expect 60 < tab.color_at(css("#floor"), 450.0 * unit, 200.0 * unit).r < 160
+  expect tab.color_at(css("#floor"), 450.0 * unit, 700.0 * unit) == island
+  tab.click("Undo")
+  expect tab.value("Time") == "0"
+}
+
+test "a spot off the lines is refused, and erasing can be undone" {
+  tab = open_corner()
+  drag_through(tab, [(900.0, 450.0)])
+  expect tab.is_visible("Put the spot on a line.")
+  tab.click("Erase")
+  drag_through(tab, [(500.0, 650.0), (500.0, 750.0)])
+  expect tab.count(css(".spots li")) == 2
+  tab.click("Undo")
+  expect tab.count(css(".spots li")) == 3
+}
+
+test "an interrupted touch draws nothing" {
+  tab = open_tab("/")
+  tab.click("Clear the floor")
+  tab.finger_down(css("#floor"), 50.0, 50.0)
+  tab.finger_move(css("#floor"), 200.0, 90.0)
+  tab.cancel_touch()
+  expect tab.is_visible("The floor is bare. Draw something.") and tab.is_disabled("Light it")
 }

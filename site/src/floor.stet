@@ -1,5 +1,8 @@
 // The canvas.
 import browser
+import ./hand
+import ./paint/brush { Vector, ring, streak }
+import ./paint/lines { kindling_color }
 import ./paint/scene { paint_scene }
 import ./playback
 import ./rules/point { floor_height, floor_width }
@@ -9,7 +12,7 @@ import ./studio
 var shown_width = 0
 
 task repaint {
-  restart on @shown_width, studio.planned, studio.sketch, playback.tick
+  restart on @shown_width, studio.planned, studio.sketch, playback.tick, hand.held
 
   if @shown_width > 0 { paint(document.element("canvas#floor")) }
 }
@@ -32,6 +35,17 @@ fn paint(canvas: HTMLCanvasElement) {
     playback.tick,
     F64(floor_width) / F64(@shown_width),
   )
+  paint_gesture(pen)
+}
+
+fn paint_gesture(pen: CanvasRenderingContext2D) {
+  held = hand.held else return
+  match held {
+    :drawing(path) =>
+      streak(pen, path.points.map(it => Vector.of(it)), F64(path.thickness), kindling_color)
+    :erasing(path) => streak(pen, path.points.map(it => Vector.of(it)), 24.0, "#ffffff33")
+    :placing_start(place) | :marking(place) => ring(pen, Vector.of(place), 16.0, 2.0, "white")
+  }
 }
 
 fn watch_size(canvas: HTMLCanvasElement) {
@@ -45,6 +59,10 @@ pub view Floor() {
     height={floor_height}
     role="img"
     aria-label="The oven floor, with {studio.sketch.strokes.size.with_noun("line", "lines")} of kindling"
+    on.pointerdown={hand.press(event)}
+    on.pointermove={hand.drag(event)}
+    on.pointerup={hand.release(event)}
+    on.pointercancel={hand.lose(event)}
     on.mount={watch_size(element)}
   ></canvas>
 }

@@ -45,3 +45,9 @@ task play {
 
   @is_playing = false
 }
+
+task rewind_when_the_show_changes {
+  restart on studio.sketch, studio.is_tuned
+
+  seek(0)
+}

@@ -20,7 +20,7 @@ pub view Transport() {
     <button
       class="ghost icon"
       aria-label="Rewind"
-      data-tip="Rewind"
+      title="Rewind"
       disabled={playback.tick == 0}
       on.click={playback.seek(0)}
     >

@@ -1,0 +1,58 @@
+// What a press, a drag and a release do to the sketch.
+import ./point { Point }
+import ./sketch { Sketch, max_spots }
+import ./stroke { Stroke }
+
+pub type Gesture = drawing(Stroke) | erasing(Stroke) | placing_start(Point) | marking(Point)
+pub type Outcome = changed(Sketch) | refused(Text)
+
+// Shorter moves than this are the hand's tremor.
+const least_move = 5
+
+pub fn Gesture.moved_to(self, place: Point) -> Gesture {
+  match self {
+    :drawing(path) => :drawing(extended(path, place))
+    :erasing(path) => :erasing(extended(path, place))
+    :placing_start(_) => :placing_start(place)
+    :marking(_) => :marking(place)
+  }
+}
+
+fn extended(take path: Stroke, place: Point) -> Stroke {
+  if not path.tip().is_within(least_move, place) { path.extend_to(place) }
+  path
+}
+
+// `reach` is how far from a line the pointer may be, and still mean that line.
+pub fn Gesture.finish(self, before: Sketch, reach: Int) -> Outcome {
+  match self {
+    :drawing(path) if path.points.size < 2 => :refused("Drag to draw a line.")
+    :drawing(path) => :changed(Sketch { ..before, strokes: before.strokes + [path] })
+    :erasing(path) => :changed(erase(before, path, reach / 2))
+    :placing_start(place) => {
+      start = before.snap(place, reach) else return :refused("Put the salamander on a line.")
+      :changed(Sketch { ..before, start })
+    }
+    :marking(place) => toggle_spot(before, place, reach)
+  }
+}
+
+fn erase(before: Sketch, path: Stroke, reach: Int) -> Sketch {
+  var touched = Set<Int>()
+  for position, line in before.strokes {
+    if path.points.any(place => line.passes_within(reach, place)) { touched.add(position) }
+  }
+
+  before.without_strokes(touched)
+}
+
+fn toggle_spot(before: Sketch, place: Point, reach: Int) -> Outcome {
+  spot = before.snap(place, reach) else return :refused("Put the spot on a line.")
+  if before.spots.min_by(it => it.distance_squared(place)) is some(closest)
+      and closest.is_within(reach, place) {
+    return :changed(Sketch { ..before, spots: before.spots.filter(it => it != closest) })
+  }
+
+  if before.spots.size >= max_spots { return :refused("A finale has at most {max_spots} spots.") }
+  :changed(Sketch { ..before, spots: before.spots + [spot] })
+}
