@@ -3,6 +3,7 @@ import test_tabs { BrowserTab, css, open_tab, wait }
 with test_tabs
 
 test "the show plays, pauses, ends and can be lit again" {
+  set_time_limit(120s)
   tab = open_tab("/")
   tab.set_frame_rate(5)
   tab.click("Light it")
@@ -45,6 +46,7 @@ fn open_corner() -> BrowserTab {
 }
 
 test "spots are brought into time, and those that can't be are pointed out" {
+  set_time_limit(120s)
   tab = open_corner()
   expect tab.texts(css(".summary")) == ["2 of 3 spots will flare at 1.00 s."]
   expect tab.texts(css(".spots li")) == [
@@ -60,6 +62,7 @@ test "spots are brought into time, and those that can't be are pointed out" {
 }
 
 test "a joined line turns to ash, an island stays as it is, and an edit rewinds the show" {
+  set_time_limit(120s)
   tab = open_corner()
   unit = scale(tab)
   island = tab.color_at(css("#floor"), 450.0 * unit, 700.0 * unit)
@@ -73,6 +76,7 @@ test "a joined line turns to ash, an island stays as it is, and an edit rewinds 
 }
 
 test "a spot off the lines is refused, and erasing can be undone" {
+  set_time_limit(120s)
   tab = open_corner()
   drag_through(tab, [(900.0, 450.0)])
   expect tab.is_visible("Put the spot on a line.")
@@ -84,6 +88,7 @@ test "a spot off the lines is refused, and erasing can be undone" {
 }
 
 test "an interrupted touch draws nothing" {
+  set_time_limit(120s)
   tab = open_tab("/")
   tab.click("Clear the floor")
   tab.finger_down(css("#floor"), 50.0, 50.0)

@@ -44,7 +44,7 @@ pub view Finale() {
       "Tune the thickness"
     </label>
     <p class="muted">
-      "Copper lines were thickened, and cream ones thinned. Gray ones stay unlit."
+      "Copper lines were thickened, and cream ones thinned. Blue-gray ones are cut off."
     </p>
     <h2>{hand.tool.label}</h2>
     <p class="muted">{hand.tool.hint}</p>
