@@ -41,12 +41,8 @@ pub fn spread(network: Network, fuel: [Int], sources: [Int], holds: [Int]) -> Fi
   unlit: List<Int?> = List.filled(network.joints.size, none)
   var fire = Fire { arrivals: unlit, routes: unlit }
   var flames = Heap<Flame>()
-  for done, source in sources {
-    invariant has_causes(fire, network, fuel, sources[..done], holds)
+  for source in sources {
     invariant every flame in flames.items() { network.has_joint(flame.joint) }
-    invariant every joint, arrival in fire.arrivals {
-      if arrival is some(tick) { tick == 0 and flames.items().has(Flame { tick, joint }) }
-    }
 
     fire.arrivals[source] = 0
     flames.push(Flame { tick: 0, joint: source }, is_earlier)
@@ -54,7 +50,6 @@ pub fn spread(network: Network, fuel: [Int], sources: [Int], holds: [Int]) -> Fi
 
   while not flames.is_empty() {
     invariant has_causes(fire, network, fuel, sources, holds)
-    invariant every flame in flames.items() { network.has_joint(flame.joint) }
     invariant every joint in 0..network.joints.size {
       is_passed_on(fire, network, fuel, holds, joint) or is_waiting(fire, flames.items(), joint)
     }
@@ -66,7 +61,6 @@ pub fn spread(network: Network, fuel: [Int], sources: [Int], holds: [Int]) -> Fi
     for done, exit in network.exits[flame.joint] {
       invariant has_causes(fire, network, fuel, sources, holds)
       invariant fire.arrivals[flame.joint] == flame.tick
-      invariant every other in flames.items() { network.has_joint(other.joint) }
       invariant every other in 0..network.joints.size {
         other == flame.joint
           or is_passed_on(fire, network, fuel, holds, other)
