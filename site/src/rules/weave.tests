@@ -24,6 +24,19 @@ test "lines are joined if their edges touch, and not across a gap" {
   expect arrival([base, line([(55, 108), (55, 208)])], at(0, 100), at(55, 208)) is none
 }
 
+test "a slanted line lights one whose edge is 1.6 away" {
+  strokes = [line([(100, 100), (200, 110)]), line([(124, 109), (124, 200)])]
+  expect arrival(strokes, at(100, 100), at(124, 200)) is not none
+}
+
+test "a slanted line doesn't light one whose edge is 2.5 away" {
+  strokes = [
+    line([(100, 100), (200, 180)], thickness: 3),
+    line([(120, 123), (120, 200)], thickness: 3),
+  ]
+  expect arrival(strokes, at(100, 100), at(120, 200)) is none
+}
+
 test "a line that overlaps another's end carries the fire on" {
   expect arrival([base, line([(155, 100), (305, 100)])], at(0, 100), at(305, 100)) == 305 * 50
 }
