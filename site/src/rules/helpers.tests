@@ -1,11 +1,21 @@
+import ./fire { fuel_as_drawn, ignite }
 import ./network { Network }
 import ./point { Point }
 import ./stroke { Stroke, Thickness }
+import ./weave { weave }
 
 pub fn at(x: Int, y: Int) -> Point { Point { x, y } }
 
 pub fn line(corners: [(Int, Int)], thickness: Thickness = 5) -> Stroke {
   Stroke.through(thickness, corners.map(((x, y)) => at(x, y)))
+}
+
+// The tick at which one point catches, as drawn, when the fire is lit at another.
+pub fn arrival(strokes: [Stroke], from: Point, to: Point) -> Int? {
+  network = weave(strokes)
+  start = network.joint_at(from) else panic("the start isn't on a line")
+  end = network.joint_at(to) else panic("the end isn't on a line")
+  ignite(network, fuel_as_drawn(network), start).arrivals[end]
 }
 
 // A stretch between two of twelve places. There are so few that generated ones form loops, ties

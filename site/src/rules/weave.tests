@@ -1,12 +1,4 @@
-import ./fire { fuel_as_drawn, ignite }
-import ./helpers { at, line }
-
-fn arrival(strokes: [Stroke], from: Point, to: Point) -> Int? {
-  network = weave(strokes)
-  start = network.joint_at(from) else panic("the start isn't on a line")
-  end = network.joint_at(to) else panic("the end isn't on a line")
-  ignite(network, fuel_as_drawn(network), start).arrivals[end]
-}
+import ./helpers { arrival, at, line }
 
 const base = line([(0, 100), (200, 100)])
 
