@@ -8,6 +8,12 @@ Run it with `stet run --watch`. It's written in Stet, whose pages are experiment
 
 ## Its rules
 
+- Lines are joined where their drawn edges touch or are within 2 units, on a floor of 1200 by 800.
+  Fire never jumps a wider gap.
+- Thickening by the tuner makes no new junctions.
+
+## What's proved and tested
+
 Proved, for the network of stretches that a drawing is turned into (site/src/rules):
 
 - A junction catches exactly when the earliest flame reaches it, and never if no trail leads to it.

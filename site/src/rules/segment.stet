@@ -2,6 +2,9 @@
 import ./point { Point }
 import ./stroke { Stroke, Thickness }
 
+// Lines glow, so edges that are this close look as if they touch.
+pub const forgiven_gap = 2
+
 // `stroke` is its stroke's position, and `along` is how far into that stroke it begins.
 pub data Segment { from: Point, to: Point, thickness: Thickness, stroke: Int, along: F64 }
 
@@ -24,6 +27,30 @@ fn Segment.side_of(self, place: Point) -> Int {
   (@to.x - @from.x) * (place.y - @from.y) - (@to.y - @from.y) * (place.x - @from.x)
 }
 
+// This grows along the segment, from zero at `from` to its length squared at `to`.
+fn Segment.progress_of(self, place: Point) -> Int {
+  (place.x - @from.x) * (@to.x - @from.x) + (place.y - @from.y) * (@to.y - @from.y)
+}
+
+// Whether their drawn edges meet, or leave only a gap that's forgiven. Nothing here is rounded.
+pub fn Segment.touches(self, other: Segment) -> Bool {
+  width = @thickness + other.thickness + 2 * forgiven_gap
+  @covers(other.from, width)
+    or @covers(other.to, width)
+    or other.covers(@from, width)
+    or other.covers(@to, width)
+    or @crossing(other) is not none
+}
+
+// Whether the segment would cover a place, if it were drawn this wide.
+fn Segment.covers(self, place: Point, width: Int) -> Bool {
+  (progress, length_squared) = (@progress_of(place), @progress_of(@to))
+  if progress <= 0 { return 4 * place.distance_squared(@from) <= width * width }
+  if progress >= length_squared { return 4 * place.distance_squared(@to) <= width * width }
+  side = @side_of(place)
+  4 * side * side <= width * width * length_squared
+}
+
 // Where the two cross or meet, unless they lie along the same line.
 pub fn Segment.crossing(self, other: Segment) -> Point? {
   (near, far) = (other.side_of(@from), other.side_of(@to))
@@ -32,8 +59,7 @@ pub fn Segment.crossing(self, other: Segment) -> Point? {
 }
 
 pub fn Segment.closest_to(self, place: Point) -> Point {
-  reach = (place.x - @from.x) * (@to.x - @from.x) + (place.y - @from.y) * (@to.y - @from.y)
-  @from.toward(@to, (F64(reach) / F64(@from.distance_squared(@to))).clamp(0.0, 1.0))
+  @from.toward(@to, (F64(@progress_of(place)) / F64(@progress_of(@to))).clamp(0.0, 1.0))
 }
 
 // The point of each segment that's closest to the other.

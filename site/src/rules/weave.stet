@@ -1,11 +1,8 @@
 // Turns strokes into a network, with a junction wherever they cross or touch.
 import ./network { Network }
 import ./point { Point }
-import ./segment { Segment, segments_of }
+import ./segment { Segment, forgiven_gap, segments_of }
 import ./stroke { Stroke, longest_step, thickest }
-
-// Lines glow, so edges that are this close look as if they touch.
-const forgiven_gap = 2
 
 // Lines that run side by side are joined about this often.
 const junction_spacing = 24
@@ -77,8 +74,8 @@ fn contact_of(segments: [Segment], first: Int, second: Int) -> Contact? {
     return none
   }
 
+  if not a.touches(b) { return none }
   (on_first, on_second) = a.closest_points(b)
-  if not on_first.is_within(reach, on_second) { return none }
   Contact { first, second, on_first, on_second, is_crossing }
 }
 
