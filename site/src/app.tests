@@ -96,3 +96,38 @@ test "an interrupted touch draws nothing" {
   tab.cancel_touch()
   expect tab.is_visible("The floor is bare. Draw something.") and tab.is_disabled("Light it")
 }
+
+// A table, and a narrow candle in one stroke, whose feet both touch it.
+fn open_candle() -> BrowserTab {
+  tab = open_tab("/")
+  tab.resize(1800, 1200)
+  tab.click("Clear the floor")
+  drag_through(tab, [(100.0, 600.0), (900.0, 600.0)])
+  drag_through(tab, [(400.0, 597.0), (400.0, 300.0), (420.0, 300.0), (420.0, 597.0)])
+  tab.click("Salamander")
+  drag_through(tab, [(100.0, 600.0)])
+  tab
+}
+
+test "a flame climbs each side of a narrow candle" {
+  set_time_limit(120s)
+  tab = open_candle()
+  unit = scale(tab)
+  tab.type("Time", "250")
+
+  // A flame's heart is almost white, which neither the kindling above nor the embers below are.
+  for (x, y) in [(400.0, 400.0), (420.0, 420.0)] {
+    expect tab.color_at(css("#floor"), x * unit, y * unit).g > 240
+    expect tab.color_at(css("#floor"), x * unit, (y - 90.0) * unit).g < 220
+    expect tab.color_at(css("#floor"), x * unit, (y + 150.0) * unit).g < 140
+  }
+}
+
+test "spots on both sides of a narrow candle flare together" {
+  set_time_limit(120s)
+  tab = open_candle()
+  tab.click("Spots")
+  for place in [(400.0, 450.0), (420.0, 500.0)] { drag_through(tab, [place]) }
+  expect tab.texts(css(".summary"))[0].starts_with("2 of 2 spots will flare at ")
+  expect tab.texts(css(".spots li")) == ["In time (2.26 s as drawn)", "In time (2.11 s as drawn)"]
+}

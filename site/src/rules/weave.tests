@@ -64,3 +64,47 @@ test "a line from side to side always lights one from top to bottom" (
   strokes = [line([(0, a), (120, b)], thickness: 2), line([(c, 0), (d, 120)], thickness: 2)]
   expect arrival(strokes, at(0, a), at(d, 120)) is not none
 }
+
+const table_top = line([(100, 600), (900, 600)])
+const candle = line([(400, 597), (400, 300), (420, 300), (420, 597)])
+
+// When a point catches, to the nearest hundredth of a second.
+fn hundredths(strokes: [Stroke], point: Point, start: Point = at(100, 600)) -> Int? {
+  arrival(strokes, start, point).map(tick => (tick + 50) / 100)
+}
+
+test "a flame lights both feet of a narrow candle" {
+  expect hundredths([table_top, candle], at(400, 597)) == 152
+  expect hundredths([table_top, candle], at(420, 597)) == 162
+}
+
+test "a flame from the other side lights both feet too" {
+  expect hundredths([table_top, candle], at(420, 597), start: at(900, 600)) == 242
+  expect hundredths([table_top, candle], at(400, 597), start: at(900, 600)) == 252
+}
+
+test "a foot that touches is lit, though the other foot crosses" {
+  sunk = line([(400, 597), (400, 300), (420, 300), (420, 620)])
+  expect hundredths([table_top, sunk], at(400, 597)) == 152
+}
+
+test "a flame lights both ends of a petal" {
+  petal = line([(400, 597), (300, 400), (410, 300), (520, 400), (420, 597)])
+  expect hundredths([table_top, petal], at(420, 597)) == 162
+}
+
+test "a stroke lights itself at each place that it touches" {
+  whole = line([(100, 600), (900, 600), (900, 500), (400, 500), (400, 597), (380, 400), (380, 597)])
+  expect hundredths([whole], at(380, 597)) == 142
+  expect hundredths([whole], at(400, 597)) == 152
+}
+
+test "a stroke lights itself at the end of a small curl" {
+  curl = line([(100, 600), (410, 600), (410, 590), (400, 590), (400, 596)])
+  expect hundredths([curl], at(400, 596)) == 152
+}
+
+test "a foot that stops clear of the table catches from above" {
+  raised = line([(400, 597), (400, 300), (420, 300), (420, 590)])
+  expect hundredths([table_top, raised], at(420, 590)) == 455
+}
