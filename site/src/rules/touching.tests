@@ -1,8 +1,11 @@
 // The rules about lines that touch, tried on generated drawings. The geometry here is a slow model
 // that shares nothing with the weaver's.
+import random
+import ./fire { fuel_as_drawn, ignite }
 import ./helpers { arrival, at, line }
 import ./point { Point }
 import ./stroke { Stroke, Thickness }
+import ./weave { weave }
 
 // A place that isn't rounded.
 data Place { x: F64, y: F64 }
@@ -63,4 +66,137 @@ test "at any slant, a line lights another just if their edges are within 2" (
       expect (arrival([slope, hanger], at(100, 100), at(x, y)) is not none) == touches
     }
   }
+}
+
+// A tooth of a comb, whose point is `spacing` on from the last one, and `lift` above the table.
+type Spacing = Int where 1 <= it <= 40
+type Lift = Int where -7 <= it <= 7
+type Height = Int where 30 <= it <= 200
+data Tooth { spacing: Spacing, lift: Lift, height: Height, is_new_stroke: Bool }
+
+test "a flame and each tooth that it touches catch within 0.1 s" (teeth: [Tooth; 5]) {
+  var strokes: List<Stroke> = [line([(600, 600), (100, 600), (100, 300)])]
+  var points = List<Point>(), x = 200
+  for tooth in teeth {
+    if tooth.is_new_stroke { strokes.push(Stroke(5, strokes[strokes.size - 1].tip())) }
+    edit stroke = strokes[strokes.size - 1]
+    stroke.extend_to(at(x + tooth.spacing / 2, 600 - tooth.height))
+    x += tooth.spacing
+    stroke.extend_to(at(x, 600 - tooth.lift))
+    points.push(stroke.tip())
+  }
+
+  for start in points + [at(100, 600), at(600, 600)] {
+    burned = burn(strokes, start)
+    for point in points {
+      on_tooth = tick_at(burned, place_of(point)) else panic("the comb is unlit")
+      on_table = tick_at(burned, place_of(at(point.x, 600))) else panic("the table is unlit")
+      expect (on_tooth - on_table).abs() <= 1000.0 + F64(600 - point.y).abs() * 50.0
+    }
+  }
+}
+
+// A stretch that the fire reaches, with the ticks at which its ends catch.
+data Burned { piece: Piece, from_tick: Int, to_tick: Int }
+
+fn burn(strokes: [Stroke], start: Point) -> List<Burned> {
+  network = weave(strokes)
+  source = network.joint_at(start) else panic("the start isn't on a line")
+  arrivals = ignite(network, fuel_as_drawn(network), source).arrivals
+  network.stretches.filter_map(stretch => Burned {
+    piece: Piece {
+      from: place_of(network.joints[stretch.from]),
+      to: place_of(network.joints[stretch.to]),
+      thickness: stretch.drawn_thickness,
+    },
+    from_tick: try arrivals[stretch.from],
+    to_tick: try arrivals[stretch.to],
+  })
+}
+
+// Joints are at whole numbers, so a stretch may be this far from the line that it's part of.
+const rounding = 0.71
+
+fn tick_at(burned: [Burned], place: Place) -> F64? {
+  ticks = burned.filter(it => it.piece.distance_to(place) <= rounding).map(it => {
+    pace = F64(10 * it.piece.thickness)
+    min(
+      F64(it.from_tick) + pace * apart(it.piece.from, place),
+      F64(it.to_tick) + pace * apart(it.piece.to, place),
+    )
+  })
+
+  ticks.min()
+}
+
+// A few strokes in a narrow strip, where they often touch, run side by side and double back.
+fn doodle(seed: u64, thicknesses: [Thickness]) -> List<Stroke> {
+  var rng = random.new(seed)
+  (width, height, lean) = (10 + rng.below(80), 20 + rng.below(220), rng.below(11))
+  var strokes = List<Stroke>()
+  for _ in 0..=rng.below(3) {
+    corners = List.filled_by(2 + rng.below(6), _ => {
+      y = rng.below(height)
+      (rng.below(width) + y * lean / 10, y)
+    })
+
+    strokes.push(line(corners, thickness: thicknesses[rng.below(thicknesses.size)]))
+  }
+
+  strokes.filter(stroke => stroke.points.size > 1)
+}
+
+// README.md promises that no line trails another by more than it takes to burn this many units.
+const most_trailing = 80
+
+test "wherever lines touch, one catches soon after the other" (
+  seed: u64,
+  thicknesses: [Thickness; 2],
+  start: u8,
+) {
+  strokes = doodle(seed, thicknesses)
+  points = strokes.flat_map(stroke => stroke.points)
+  if points.is_empty() { return }
+  burned = burn(strokes, points[Int(start) % points.size])
+  limit = F64(10 * most_trailing * max(thicknesses[0], thicknesses[1]))
+  pieces = pieces_of(strokes)
+  samples = pieces.flat_map(piece => [0.0, 0.25, 0.5, 0.75, 1.0].map(share => {
+    place = piece.place_at(share)
+    (place, piece.thickness, tick_at(burned, place))
+  }))
+
+  for (place, thickness, tick) in samples {
+    lit = tick else continue
+    for (other_place, other_thickness, other_tick) in samples {
+      if is_touch(apart(place, other_place), thickness, other_thickness) {
+        expect other_tick is some(caught) and caught <= lit + limit
+      }
+    }
+  }
+}
+
+test "fire only runs along a line, or across to one that touches it" (
+  seed: u64,
+  thicknesses: [Thickness; 2],
+) {
+  strokes = doodle(seed, thicknesses)
+  pieces = pieces_of(strokes)
+  network = weave(strokes)
+  pieces_under = network.joints.map(
+    joint => pieces.filter(piece => piece.distance_to(place_of(joint)) <= rounding)
+  )
+  for stretch in network.stretches {
+    expect pieces_under[stretch.from].any(a => pieces_under[stretch.to].any(b => a.touches(b)))
+  }
+}
+
+test "lifting the pen along the way changes nothing" (seed: u64, thicknesses: [Thickness; 2]) {
+  strokes = doodle(seed, thicknesses)
+  dashes = strokes.flat_map(
+    stroke => List.filled_by(
+      stroke.points.size - 1,
+      i => Stroke.through(stroke.thickness, stroke.points[i..i + 2]),
+    )
+  )
+  expect weave(dashes) == weave(strokes)
 }
