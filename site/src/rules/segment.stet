@@ -5,17 +5,15 @@ import ./stroke { Stroke, Thickness }
 // Lines glow, so edges that are this close look as if they touch.
 pub const forgiven_gap = 2
 
-// `stroke` is its stroke's position, and `along` is how far into that stroke it begins.
-pub data Segment { from: Point, to: Point, thickness: Thickness, stroke: Int, along: F64 }
+// It doesn't know its stroke, so junctions can't depend on how a picture is divided into strokes.
+pub data Segment { from: Point, to: Point, thickness: Thickness }
 
 pub fn segments_of(strokes: [Stroke]) -> List<Segment> {
   var segments = List<Segment>()
-  for position, stroke in strokes {
-    var along = 0.0
+  for stroke in strokes {
     for i in 1..stroke.points.size {
       (from, to) = (stroke.points[i - 1], stroke.points[i])
-      segments.push(Segment { from, to, thickness: stroke.thickness, stroke: position, along })
-      along += from.distance(to)
+      segments.push(Segment { from, to, thickness: stroke.thickness })
     }
   }
 
@@ -49,6 +47,12 @@ fn Segment.covers(self, place: Point, width: Int) -> Bool {
   if progress >= length_squared { return 4 * place.distance_squared(@to) <= width * width }
   side = @side_of(place)
   4 * side * side <= width * width * length_squared
+}
+
+// Whether they're less than 30 degrees from parallel, which is when the angle's sine is under 1/2.
+pub fn Segment.runs_beside(self, other: Segment) -> Bool {
+  drift = @side_of(other.to) - @side_of(other.from)
+  4 * drift * drift < @from.distance_squared(@to) * other.from.distance_squared(other.to)
 }
 
 // Where the two cross or meet, unless they lie along the same line.

@@ -108,3 +108,16 @@ test "a foot that stops clear of the table catches from above" {
   raised = line([(400, 597), (400, 300), (420, 300), (420, 590)])
   expect hundredths([table_top, raised], at(420, 590)) == 455
 }
+
+test "two twigs that run side by side burn along together" {
+  strokes = [table_top, line([(200, 594), (800, 594)])]
+  for x in 200..=800 by 10 {
+    expect arrival(strokes, at(100, 600), at(x, 594)) == (x - 100 + 6) * 50
+  }
+}
+
+// The page's work grows with the stretches. Here each line touches six others.
+test "shading has fewer than two stretches for each segment" {
+  shading = line(List.filled_by(60, i => (100 + (i + 1) / 2 % 2 * 300, 100 + i / 2 * 2)))
+  expect weave([shading]).stretches.size < 2 * segments_of([shading]).size
+}
