@@ -10,24 +10,69 @@ const cooling_seconds = 2.4
 
 pub fn paint_lines(pen: CanvasRenderingContext2D, fuses: [Fuse], tick: Int, has_start: Bool) {
   paint_halo(pen, fuses, tick, has_start)
-  for i, fuse in fuses {
-    burn = fuse.burn else {
-      paint_part(pen, fuse, 0, fuse.fuel, if has_start { unlit_color } else { kindling_color })
-      continue
+  var first = 0
+  while first < fuses.size {
+    end = end_of_run(fuses, first, tick)
+    if fuses[first].burn is some(burn) and has_caught(fuses[first], tick) {
+      paint_burning(pen, fuses[first], burn, tick, first)
+    } else {
+      paint_waiting(pen, fuses[first..end], has_start)
     }
 
-    (near, far) = burn.eaten(tick)
-    if near > 0 {
-      paint_ember(pen, fuse, 0, near, tick - burn.from_tick - near / 2, i)
-    }
+    first = end
+  }
+}
 
-    if far > 0 {
-      paint_ember(pen, fuse, fuse.fuel - far, fuse.fuel, tick - burn.to_tick - far / 2, i)
-    }
+// A path that overlaps itself often is slow to fill, so a run has at most this many stretches.
+const longest_run = 16
 
-    if near + far < fuse.fuel {
-      paint_part(pen, fuse, near, fuse.fuel - far, tuned_color(fuse))
-    }
+// A run of stretches that haven't caught, and look alike, is quicker to paint as one path.
+fn end_of_run(fuses: [Fuse], first: Int, tick: Int) -> Int {
+  var end = first + 1
+  while end < min(fuses.size, first + longest_run) and goes_on(fuses[end - 1], fuses[end], tick) {
+    end += 1
+  }
+
+  end
+}
+
+fn goes_on(fuse: Fuse, next: Fuse, tick: Int) -> Bool {
+  fuse.to == next.from
+    and not has_caught(fuse, tick)
+    and not has_caught(next, tick)
+    and fuse.fuel * next.length == next.fuel * fuse.length
+    and fuse.drawn_fuel * next.length == next.drawn_fuel * fuse.length
+}
+
+fn has_caught(fuse: Fuse, tick: Int) -> Bool {
+  fuse.burn is some(burn) and tick > burn.first_tick()
+}
+
+fn paint_waiting(pen: CanvasRenderingContext2D, run: [Fuse], has_start: Bool) {
+  color: Text = if run[0].burn is not none {
+    tuned_color(run[0])
+  } else if has_start {
+    unlit_color
+  } else {
+    kindling_color
+  }
+
+  path = [Vector.of(run[0].from)] + run.map(fuse => Vector.of(fuse.to))
+  streak(pen, path, run[0].thickness(), color)
+}
+
+fn paint_burning(pen: CanvasRenderingContext2D, fuse: Fuse, burn: Burn, tick: Int, seed: Int) {
+  (near, far) = burn.eaten(tick)
+  if near > 0 {
+    paint_ember(pen, fuse, 0, near, tick - burn.from_tick - near / 2, seed)
+  }
+
+  if far > 0 {
+    paint_ember(pen, fuse, fuse.fuel - far, fuse.fuel, tick - burn.to_tick - far / 2, seed)
+  }
+
+  if near + far < fuse.fuel {
+    paint_part(pen, fuse, near, fuse.fuel - far, tuned_color(fuse))
   }
 }
 

@@ -9,8 +9,8 @@ pub data Contact { first: Int, second: Int, on_first: Point, on_second: Point, i
 
 // How much longer than the step across a contact a short way may be. The first is enough to go
 // round a corner, and the second joins lines that run side by side about every 30 units.
-const detour_at_an_angle = 18.0
-const detour_side_by_side = 40.0
+const detour_at_an_angle = 18
+const detour_side_by_side = 40
 
 pub fn junctions_among(segments: [Segment], take contacts: List<Contact>) -> List<Contact> {
   // Crossings come first, and are all kept. Then lines are joined where they come closest.
@@ -49,10 +49,17 @@ pub fn junctions_among(segments: [Segment], take contacts: List<Contact>) -> Lis
   junctions
 }
 
-fn longest_way(segments: [Segment], contact: Contact) -> F64 {
+// Ways are measured in half units, by this estimate, which is quicker than a square root. It's
+// never too short, and at most 12% too long.
+fn span(from: Point, to: Point) -> Int {
+  (across, down) = ((from.x - to.x).abs(), (from.y - to.y).abs())
+  across + down + max(across, down)
+}
+
+fn longest_way(segments: [Segment], contact: Contact) -> Int {
   is_beside = segments[contact.first].runs_beside(segments[contact.second])
   detour = if is_beside { detour_side_by_side } else { detour_at_an_angle }
-  contact.on_first.distance(contact.on_second) + detour
+  span(contact.on_first, contact.on_second) + 2 * detour
 }
 
 // The ways that fire can go, by the junctions so far.
@@ -64,8 +71,8 @@ type Ways {
   searches: Int = 0,
 }
 
-data Turn { from: Point, onto: Int, to: Point, length: F64 }
-data Visit { search: Int, segment: Int, place: Point, length: F64 }
+data Turn { from: Point, onto: Int, to: Point, length: Int }
+data Visit { search: Int, segment: Int, place: Point, length: Int }
 
 fn Ways.new(segments: Size) -> Ways {
   Ways { turns: List.filled(segments, List<Turn>()), visits: List.filled(segments, none) }
@@ -73,21 +80,16 @@ fn Ways.new(segments: Size) -> Ways {
 
 fn Ways.join(edit self, contact: Contact) {
   Contact { first, second, on_first, on_second, .. } = contact
-  length = on_first.distance(on_second)
+  length = span(on_first, on_second)
   @turns[first].push(Turn { from: on_first, onto: second, to: on_second, length })
   @turns[second].push(Turn { from: on_second, onto: first, to: on_first, length })
 }
 
 // Goes out from a contact's second point, wherever its first could still be reached within the
 // limit. It enters each segment once, and so may miss a way, which only costs a spare junction.
-fn Ways.search(edit self, contact: Contact, limit: F64) {
+fn Ways.search(edit self, contact: Contact, limit: Int) {
   @searches += 1
-  start = Visit {
-    search: @searches,
-    segment: contact.second,
-    place: contact.on_second,
-    length: 0.0,
-  }
+  start = Visit { search: @searches, segment: contact.second, place: contact.on_second, length: 0 }
 
   @visits[start.segment] = start
   var waiting = Deque<Visit>()
@@ -95,8 +97,8 @@ fn Ways.search(edit self, contact: Contact, limit: F64) {
   while waiting.pop_front() is some(visit) {
     for turn in @turns[visit.segment] {
       if @visits[turn.onto]?.search == @searches { continue }
-      length = visit.length + visit.place.distance(turn.from) + turn.length
-      if length + turn.to.distance(contact.on_first) > limit { continue }
+      length = visit.length + span(visit.place, turn.from) + turn.length
+      if length + span(turn.to, contact.on_first) > limit { continue }
       next = Visit { search: @searches, segment: turn.onto, place: turn.to, length }
       @visits[turn.onto] = next
       waiting.push_back(next)
@@ -105,11 +107,11 @@ fn Ways.search(edit self, contact: Contact, limit: F64) {
 }
 
 // If one search reached both segments, there's a way between them through where it started.
-fn Ways.has_found(self, contact: Contact, limit: F64) -> Bool {
+fn Ways.has_found(self, contact: Contact, limit: Int) -> Bool {
   a = @visits[contact.first] else return false
   b = @visits[contact.second] else return false
   if a.search != b.search { return false }
   a.length_to(contact.on_first) + b.length_to(contact.on_second) <= limit
 }
 
-fn Visit.length_to(self, place: Point) -> F64 { @length + @place.distance(place) }
+fn Visit.length_to(self, place: Point) -> Int { @length + span(@place, place) }
