@@ -23,6 +23,8 @@ pub fn paint_flames(pen: CanvasRenderingContext2D, show: Show, tick: Int) {
       }
     }
 
+    // The lines that a bridge joins already throw sparks from both of its ends.
+    if fuse.is_bridge { continue }
     paint_spark(pen, Vector.of(fuse.from), seconds_in(tick - burn.from_tick), 2 * i)
     paint_spark(pen, Vector.of(fuse.to), seconds_in(tick - burn.to_tick), 2 * i + 1)
   }

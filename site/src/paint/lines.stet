@@ -97,7 +97,9 @@ fn paint_halo(pen: CanvasRenderingContext2D, fuses: [Fuse], tick: Int, has_start
   pen.begin_path()
   var is_joined = false
   for i, fuse in fuses {
-    glows = if fuse.burn is some(burn) {
+    glows = if fuse.is_bridge {
+      false  // It lies within the glow of the lines that it joins.
+    } else if fuse.burn is some(burn) {
       tick < burn.last_tick() + ticks_per_second
     } else {
       not has_start

@@ -6,7 +6,9 @@ import ./stroke { Thickness }
 pub const length_scale = 10
 
 // `from` and `to` are positions among the network's joints. Fire can cross in either direction.
-pub data Stretch { from: Int, to: Int, length: Int, drawn_thickness: Thickness } where length > 0
+// A bridge wasn't drawn. It joins the middles of two lines whose edges touch.
+pub data Stretch { from: Int, to: Int, length: Int, drawn_thickness: Thickness, is_bridge: Bool }
+  where length > 0
 
 pub fn Stretch.ends_at(self, joint: Int) -> Bool { @from == joint or @to == joint }
 
@@ -44,13 +46,19 @@ pub fn Network.joint_at(self, place: Point) -> Int? {
 }
 
 // Lays a straight stretch, which meets any others that end in the same places.
-pub fn Network.lay(edit self, from_place: Point, to_place: Point, thickness: Thickness) {
+pub fn Network.lay(
+  edit self,
+  from_place: Point,
+  to_place: Point,
+  thickness: Thickness,
+  is_bridge: Bool = false,
+) {
   if from_place == to_place { return }
   from = @find_or_add_joint(from_place)
   to = @find_or_add_joint(to_place)
   length = (from_place.distance(to_place) * F64(length_scale)).round().to_int_clamped(low: 1)
   position = @stretches.size
-  @stretches.push(Stretch { from, to, length, drawn_thickness: thickness })
+  @stretches.push(Stretch { from, to, length, drawn_thickness: thickness, is_bridge })
   @exits[from].push(position)
   @exits[to].push(position)
 }

@@ -10,8 +10,15 @@ import ./tuning { tune }
 pub const ticks_per_second = 10_000
 
 // A stretch as it's shown. It has no burn if the fire never reaches it.
-pub data Fuse { from: Point, to: Point, length: Int, drawn_fuel: Int, fuel: Int, burn: Burn? }
-  where length * thinnest <= fuel <= length * thickest
+pub data Fuse {
+  from: Point,
+  to: Point,
+  length: Int,
+  drawn_fuel: Int,
+  fuel: Int,
+  is_bridge: Bool,
+  burn: Burn?,
+} where length * thinnest <= fuel <= length * thickest
 
 pub fn Fuse.thickness(self) -> F64 { F64(@fuel) / F64(@length) }
 
@@ -118,6 +125,7 @@ fn lay_out(network: Network, fuel: [Int], burns: [Burn?]) -> List<Fuse> {
       length: stretch.length,
       drawn_fuel: stretch.length * stretch.drawn_thickness,
       fuel: fuel[i],
+      is_bridge: stretch.is_bridge,
       burn: burns[i],
     })
   }

@@ -18,7 +18,7 @@ pub fn weave(strokes: [Stroke]) -> Network {
 
     // Where only the lines' edges touch, a short stretch joins their middles.
     thickness = min(segments[contact.first].thickness, segments[contact.second].thickness)
-    network.lay(contact.on_first, contact.on_second, thickness)
+    network.lay(contact.on_first, contact.on_second, thickness, is_bridge: true)
   }
 
   for i, segment in segments {

@@ -37,6 +37,11 @@ test "crossing adds no kindling, and loses none" {
   expect weave([base, line([(55, 3), (55, 203)])]).stretches.sum(it => it.length) == 4000
 }
 
+test "only the step between two lines that touch is a bridge" {
+  stretches = weave([base, line([(55, 107), (55, 207)])]).stretches
+  expect stretches.filter(it => it.is_bridge).map(it => it.length) == [70]
+}
+
 type Near = Int where 0 <= it <= 120
 
 test "the grid finds every contact that trying all pairs does" (
