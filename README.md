@@ -35,7 +35,8 @@ generated drawings (touching.tests). The sparks and flares have no tests.
 
 ## Limits and parts
 
-A drawing isn't kept after a reload, and drawing needs a pointer or a finger.
+A drawing isn't kept after a reload, and drawing needs a pointer or a finger. There's no limit on
+a drawing's size, but a very dense one is slower to draw on and to play.
 
 It uses Stet's look, icons, toasts and undo. It leaves out extra/zoomable, since a drag has to
 draw, and extra/data_table, since the spots are a short list of sentences.

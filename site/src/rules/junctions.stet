@@ -8,7 +8,8 @@ import ./segment { Segment }
 pub data Contact { first: Int, second: Int, on_first: Point, on_second: Point, is_crossing: Bool }
 
 // How much longer than the step across a contact a short way may be. The first is enough to go
-// round a corner, and the second joins lines that run side by side about every 30 units.
+// round a corner, and the second joins lines that run side by side about every 30 units. With the
+// step across and a segment of each line, that makes the 80 units by which one may trail.
 const detour_at_an_angle = 18
 const detour_side_by_side = 40
 
