@@ -25,6 +25,17 @@ fn extended(take path: Stroke, place: Point) -> Stroke {
 
 // `reach` is how far from a line the pointer may be, and still mean that line.
 pub fn Gesture.finish(self, before: Sketch, reach: Int) -> Outcome {
+  claim if before.is_tidy() and result is :changed(after) { after.is_tidy() }
+
+  // Only drawing and erasing change the lines, and drawing only adds one.
+  claim if self is :placing_start(_) | :marking(_) and result is :changed(after) {
+    after.strokes == before.strokes
+  }
+
+  claim if self is :drawing(path) and path.points.size >= 2 {
+    result == :changed(Sketch { ..before, strokes: before.strokes + [path] })
+  }
+
   match self {
     :drawing(path) if path.points.size < 2 => :refused("Drag to draw a line.")
     :drawing(path) => :changed(Sketch { ..before, strokes: before.strokes + [path] })

@@ -6,9 +6,24 @@ pub const max_spots = 8
 
 pub data Sketch { strokes: List<Stroke> = [], start: Point? = none, spots: List<Point> = [] }
 
+// Every line has some length, the salamander and the spots stand on lines, and there are at most
+// eight spots, each in a place of its own.
+pub fn Sketch.is_tidy(self) -> Bool {
+  @strokes.all(stroke => stroke.points.size >= 2)
+    and (if @start is some(start) { @has_kindling_at(start) } else { true })
+    and @spots.all(spot => @has_kindling_at(spot) and @spots.count(other => other == spot) == 1)
+    and @spots.size <= max_spots
+}
+
 // The closest point of any line, if one is within reach. The salamander and the spots stand on
 // such points.
 pub fn Sketch.snap(self, place: Point, reach: Int) -> Point? {
+  claim if result is none {
+    @strokes.all(stroke => not stroke.passes_within(reach, place))
+  }
+
+  claim if result is some(point) { @has_kindling_at(point) and point.is_within(reach, place) }
+
   @strokes
     .flat_map(stroke => stroke.points.filter(point => point.is_within(reach, place)))
     .min_by(point => point.distance_squared(place))
@@ -20,6 +35,8 @@ pub fn Sketch.has_kindling_at(self, place: Point) -> Bool {
 
 // Leaves out the strokes at these positions, and whatever then has no line to stand on.
 pub fn Sketch.without_strokes(self, positions: Set<Int>) -> Sketch {
+  claim if @is_tidy() { result.is_tidy() }
+
   var rest = Sketch {}
   for position, stroke in @strokes {
     if not positions.has(position) { rest.strokes.push(stroke) }

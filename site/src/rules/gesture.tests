@@ -1,0 +1,90 @@
+import ./helpers { at, line }
+import ./patterns { Pattern }
+
+const reach = 20
+
+// The salamander and one spot are on the upper line, and the other spot is on the lower.
+fn shelves() -> Sketch {
+  Sketch {
+    strokes: [line([(0, 100), (1000, 100)]), line([(0, 300), (1000, 300)])],
+    start: at(0, 100),
+    spots: [at(500, 100), at(500, 300)],
+  }
+}
+
+// Presses at the first place, drags through the others, and lets go.
+fn dragged(before: Sketch, press: Gesture, places: [Point]) -> Outcome {
+  var gesture = press
+  for place in places { gesture = gesture.moved_to(place) }
+  gesture.finish(before, reach)
+}
+
+fn draw(before: Sketch, places: [Point]) -> Outcome {
+  dragged(before, :drawing(Stroke(9, places[0])), places[1..])
+}
+
+fn sweep(before: Sketch, places: [Point]) -> Outcome {
+  dragged(before, :erasing(Stroke(9, places[0])), places[1..])
+}
+
+fn mark(before: Sketch, place: Point) -> Outcome { dragged(before, :marking(place), []) }
+
+fn with_spots(spots: List<Point>) -> Sketch { Sketch { ..shelves(), spots } }
+
+test "a tap draws nothing, and nor does a tremor" {
+  expect draw(shelves(), [at(50, 50)]) == :refused("Drag to draw a line.")
+  expect draw(shelves(), [at(50, 50), at(53, 54), at(45, 50)]) == :refused("Drag to draw a line.")
+}
+
+test "a drag adds one line, without its tremors" {
+  strokes = shelves().strokes + [line([(50, 50), (56, 50), (56, 90)], thickness: 9)]
+  expect draw(shelves(), [at(50, 50), at(56, 50), at(58, 52), at(56, 90)])
+    == :changed(Sketch { ..shelves(), strokes })
+}
+
+test "the salamander goes to the line that's closest to where it's let go" {
+  expect dragged(shelves(), :placing_start(at(0, 100)), [at(203, 290)])
+    == :changed(Sketch { ..shelves(), start: at(200, 300) })
+  expect dragged(shelves(), :placing_start(at(0, 100)), [at(200, 279)])
+    == :refused("Put the salamander on a line.")
+}
+
+test "a spot is marked where it's let go, if a line is within reach" {
+  expect dragged(shelves(), :marking(at(0, 0)), [at(200, 280)])
+    == :changed(with_spots([at(500, 100), at(500, 300), at(200, 300)]))
+  expect mark(shelves(), at(200, 279)) == :refused("Put the spot on a line.")
+}
+
+test "pressing a spot removes just the closest one" {
+  row = with_spots([at(500, 100), at(530, 100), at(560, 100)])
+  expect mark(row, at(518, 100)) == :changed(with_spots([at(500, 100), at(560, 100)]))
+  expect mark(row, at(480, 100)) == :changed(with_spots([at(530, 100), at(560, 100)]))
+  expect mark(row, at(479, 100)) == :changed(with_spots(row.spots + [at(480, 100)]))
+}
+
+test "the eighth spot is taken and the ninth refused, but one can still be removed" {
+  eight = List.filled_by(8, i => at(100 * i, 100))
+  expect mark(with_spots(eight[..7]), eight[7]) == :changed(with_spots(eight))
+  expect mark(with_spots(eight), at(900, 100)) == :refused("A finale has at most 8 spots.")
+  expect mark(with_spots(eight), eight[0]) == :changed(with_spots(eight[1..]))
+}
+
+test "the eraser takes each line that it passes, with what stood on it" {
+  lower = Sketch { strokes: [shelves().strokes[1]], spots: [at(500, 300)] }
+  expect sweep(shelves(), [at(200, 110)]) == :changed(lower)
+  expect sweep(shelves(), [at(200, 111)]) == :changed(shelves())
+  expect sweep(shelves(), [at(205, 5), at(205, 395)]) == :changed(Sketch {})
+}
+
+type Near = Int where 0 <= it <= 120
+
+test "the eraser never slips between a line's points" (a: Near, b: Near, c: Near, d: Near) {
+  sketch = Sketch { strokes: [line([(0, a), (120, b)])] }
+  expect sweep(sketch, [at(c, 0), at(d, 120)]) == :changed(Sketch {})
+}
+
+// `finish` is proved to keep a sketch tidy, so these are all the sketches that it has to start
+// from.
+test "the bare floor and the pictures are tidy" (pattern: Pattern) {
+  expect Sketch {}.is_tidy() and pattern.sketch().is_tidy()
+}
