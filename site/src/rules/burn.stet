@@ -22,6 +22,9 @@ pub fn Burn.eaten(self, tick: Int) -> (Int, Int) {
   // Neither end burns before its own flame has come.
   claim result.0 <= max(tick - @from_tick, 0) and result.1 <= max(tick - @to_tick, 0)
 
+  // Neither flame dawdles. Each eats one unit in each tick, until none is left.
+  claim result.0 + result.1 == min(@fuel, max(tick - @from_tick, 0) + max(tick - @to_tick, 0))
+
   ((tick - @from_tick).clamp(0, @meeting()), (tick - @to_tick).clamp(0, @fuel - @meeting()))
 }
 

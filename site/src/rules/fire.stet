@@ -17,6 +17,9 @@ pub fn is_fuel_for(network: Network, fuel: [Int]) -> Bool {
 
 pub fn fuel_as_drawn(network: Network) -> List<Int> {
   claim is_fuel_for(network, result)
+  claim every i, stretch in network.stretches {
+    result[i] == stretch.length * stretch.drawn_thickness
+  }
 
   network.stretches.map(stretch => stretch.length * stretch.drawn_thickness)
 }

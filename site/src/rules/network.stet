@@ -24,7 +24,11 @@ pub type Network {
   joints_by_place: Map<Point, Int> = Map(),
 }
   claim @exits.size == @joints.size
-  claim every _, joint in @joints_by_place { 0 <= joint < @joints.size }
+  // A place has at most one joint, and is found by it.
+  claim every place, joint in @joints_by_place {
+    0 <= joint < @joints.size and @joints[joint] == place
+  }
+  claim every joint, place in @joints { @joints_by_place.get(place) == joint }
   claim every i, stretch in @stretches {
     0 <= stretch.from < @joints.size
       and 0 <= stretch.to < @joints.size
@@ -40,7 +44,8 @@ pub fn Network.new() -> Network { Network {} }
 pub fn Network.has_joint(self, joint: Int) -> Bool { 0 <= joint < @joints.size }
 
 pub fn Network.joint_at(self, place: Point) -> Int? {
-  claim if result is some(joint) { @has_joint(joint) }
+  claim if result is some(joint) { @has_joint(joint) and @joints[joint] == place }
+  claim if result is none { not @joints.has(place) }
 
   @joints_by_place.get(place)
 }

@@ -4,6 +4,7 @@ import ./fire { Fire, fuel_as_drawn, ignite, is_fuel_for, is_spread }
 import ./network { Network }
 import ./point { Point }
 import ./stroke { thickest, thinnest }
+import ./trails { every_arrival_is_the_earliest, is_earliest }
 import ./tuning { tune }
 
 // At this rate, a flame crosses the floor in six seconds along a line that's 5 thick.
@@ -35,6 +36,36 @@ pub fn Show.new(network: Network, start: Point?, spots: [Point], is_tuned: Bool)
   claim every i, stretch in network.stretches {
     result.fuses[i].from == network.joints[stretch.from]
       and result.fuses[i].to == network.joints[stretch.to]
+      and result.fuses[i].length == stretch.length
+      and result.fuses[i].drawn_fuel == stretch.length * stretch.drawn_thickness
+  }
+
+  claim if not is_tuned {
+    every fuse in result.fuses { fuse.fuel == fuse.drawn_fuel }
+  }
+
+  // Every spot has a flare.
+  claim result.flares.size == spots.size
+  claim every i, place in spots { result.flares[i].place == place }
+
+  // The burns and flares are those of the fire that the thicknesses on show would give.
+  claim every fuse in result.fuses {
+    if fuse.burn is some(burn) { burn.fuel == fuse.fuel }
+  }
+
+  claim every fuse in result.fuses {
+    is_caught(network, fuel_in(result), start, fuse.from, fuse.burn?.from_tick)
+      and is_caught(network, fuel_in(result), start, fuse.to, fuse.burn?.to_tick)
+  }
+
+  claim every flare in result.flares {
+    is_caught(network, fuel_in(result), start, flare.place, flare.tick)
+      and is_caught(network, fuel_as_drawn(network), start, flare.place, flare.drawn_tick)
+  }
+
+  // Without tuning, the finale is the last flare.
+  claim if not is_tuned {
+    result.finale == result.flares.filter_map(flare => flare.tick).max()
   }
 
   drawn = fuel_as_drawn(network)
@@ -48,6 +79,7 @@ pub fn Show.new(network: Network, start: Point?, spots: [Point], is_tuned: Bool)
   }
 
   drawn_fire = ignite(network, drawn, source)
+  proof every_arrival_is_the_earliest(drawn_fire, network, drawn, source)
   var fuel = drawn
   var finale = spots.filter_map(place => arrival_at(network, drawn_fire, place)).max()
   if is_tuned {
@@ -65,11 +97,49 @@ pub fn Show.new(network: Network, start: Point?, spots: [Point], is_tuned: Bool)
     drawn_tick: arrival_at(network, drawn_fire, place),
   })
 
-  Show { fuses: lay_out(network, fuel, burns_of(network, fuel, source, blaze)), flares, finale }
+  show = Show {
+    fuses: lay_out(network, fuel, burns_of(network, fuel, source, blaze)),
+    flares,
+    finale,
+  }
+
+  prove fuel_in(show) == fuel
+  proof every_arrival_is_the_earliest(blaze, network, fuel, source)
+  prove every i, fuse in show.fuses {
+    network.joint_at(fuse.from) == network.stretches[i].from
+      and network.joint_at(fuse.to) == network.stretches[i].to
+  }
+
+  prove every i, fuse in show.fuses {
+    is_earliest(network, fuel, source, network.stretches[i].from, fuse.burn?.from_tick)
+      and is_earliest(network, fuel, source, network.stretches[i].to, fuse.burn?.to_tick)
+  }
+
+  show
+}
+
+spec fn fuel_in(show: Show) -> [Int] { show.fuses.map(fuse => fuse.fuel) }
+
+// The place catches at this tick, which is when the earliest flame from the start can get there.
+// The tick is none if no trail leads there, or if there's no salamander on a line.
+spec fn is_caught(network: Network, fuel: [Int], start: Point?, place: Point, tick: Int?) -> Bool {
+  if start is some(origin)
+      and network.joint_at(origin) is some(source)
+      and network.joint_at(place) is some(joint) {
+    is_earliest(network, fuel, source, joint, tick)
+  } else {
+    tick is none
+  }
 }
 
 pub fn Show.timing(self, flare: Flare) -> Timing {
   claim (result is :in_time) == (flare.tick is not none and flare.tick == @finale)
+  claim match result {
+    :in_time => true
+    :early(ticks) => ticks > 0 and flare.tick is some(tick) and @finale == tick + ticks
+    :late(ticks) => ticks > 0 and flare.tick is some(tick) and @finale == tick - ticks
+    :unreached => flare.tick is none or @finale is none
+  }
 
   (some(tick), some(finale)) = (flare.tick, @finale) else return :unreached
   if tick < finale {
@@ -83,6 +153,10 @@ pub fn Show.timing(self, flare: Flare) -> Timing {
 
 // When the last flame goes out, or 0 if nothing burns.
 pub fn Show.last_tick(self) -> Int {
+  claim every fuse in @fuses {
+    if fuse.burn is some(burn) { burn.last_tick() <= result }
+  }
+
   @fuses.filter_map(fuse => fuse.burn?.last_tick()).max() else 0
 }
 

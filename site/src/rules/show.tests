@@ -35,3 +35,8 @@ test "nothing burns without the salamander" {
   show = corner_show([at(0, 100)], start: none)
   expect show.last_tick() == 0 and timings(show) == [:unreached]
 }
+
+test "nothing burns if the salamander is off the lines, and a spot that's off them stays unlit" {
+  expect corner_show([at(0, 100)], start: at(200, 200)).last_tick() == 0
+  expect timings(corner_show([at(200, 200), at(0, 100)])) == [:unreached, :in_time]
+}

@@ -1,8 +1,47 @@
 // The brief's rules about fire, in terms of the trails that a finger could trace from the start.
-// Together these two proofs say that a joint catches exactly when the earliest flame can reach it,
-// and stays unlit if no trail leads to it.
+// A joint catches exactly when the earliest flame can reach it, and stays unlit if no trail leads
+// to it.
 import ./fire { Fire, is_spread }
 import ./network { Network }
+
+spec data Trail { stretches: [Int] }
+
+// The quickest trail from the start to the joint takes this many ticks. It's none if there's no
+// trail.
+pub spec fn is_earliest(network: Network, fuel: [Int], start: Int, joint: Int, tick: Int?) -> Bool {
+  opaque
+
+  is_unbeaten = every trail: Trail {
+    if end_of(network, start, trail.stretches) == joint {
+      tick is some(caught) and caught <= ticks_along(fuel, trail.stretches)
+    }
+  }
+
+  is_earned = tick is none or any trail: Trail {
+    end_of(network, start, trail.stretches) == joint and tick == ticks_along(fuel, trail.stretches)
+  }
+
+  is_unbeaten and is_earned
+}
+
+pub proof fn every_arrival_is_the_earliest(fire: Fire, network: Network, fuel: [Int], start: Int) {
+  require is_spread(fire, network, fuel, [start], [])
+  claim every joint, tick in fire.arrivals { is_earliest(network, fuel, start, joint, tick) } by {
+    prove every trail: Trail {
+      if end_of(network, start, trail.stretches) == joint {
+        tick is some(caught) and caught <= ticks_along(fuel, trail.stretches)
+      }
+    } by {
+      no_trail_beats_the_fire(fire, network, fuel, start, trail.stretches)
+    }
+
+    if tick is some(caught) {
+      the_fire_came_by_a_trail(fire, network, fuel, start, joint, caught)
+      trail = Trail { stretches: trail_to(fire, network, joint, caught) }
+      prove end_of(network, start, trail.stretches) == joint
+    }
+  }
+}
 
 // A trail is a list of stretches. This is none unless each goes on from where the last one ended.
 pub spec fn end_of(network: Network, start: Int, trail: [Int]) -> Int? {
