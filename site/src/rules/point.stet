@@ -23,7 +23,30 @@ pub fn Point.is_within(self, reach: Int, other: Point) -> Bool {
   @distance_squared(other) <= reach * reach
 }
 
-// The place that's `share` of the way to `other`, where 1 is all the way.
-pub fn Point.toward(self, other: Point, share: F64) -> Point {
-  Point.nearest(F64(@x) + F64(other.x - @x) * share, F64(@y) + F64(other.y - @y) * share)
+// The place that's `part / whole` of the way to `other`.
+pub fn Point.toward(self, other: Point, part: Int, whole: Int) -> Point {
+  require 0 <= part <= whole and whole > 0
+  claim result.is_along(self, other, part, whole)
+
+  Point { x: blend(@x, other.x, part, whole), y: blend(@y, other.y, part, whole) }
+}
+
+fn blend(from: Int, to: Int, part: Int, whole: Int) -> Int {
+  proved require from >= 0 and to >= 0 and 0 <= part <= whole and whole > 0
+  claim is_blend(result, from, to, part, whole)
+
+  (2 * (from * whole + (to - from) * part) + whole) / (2 * whole)
+}
+
+// Whether this is the place that's `part / whole` of the way along, rounded to whole numbers.
+pub spec fn Point.is_along(self, from: Point, to: Point, part: Int, whole: Int) -> Bool {
+  0 <= part <= whole
+    and whole > 0
+    and is_blend(@x, from.x, to.x, part, whole)
+    and is_blend(@y, from.y, to.y, part, whole)
+}
+
+// A half is rounded up.
+pub spec fn is_blend(rounded: Int, from: Int, to: Int, part: Int, whole: Int) -> Bool {
+  -whole < 2 * ((rounded - from) * whole - (to - from) * part) <= whole
 }

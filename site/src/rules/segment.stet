@@ -2,6 +2,8 @@
 import ./point { Point }
 import ./stroke { Stroke, Thickness }
 
+part lemmas/segment
+
 // Lines glow, so edges that are this close look as if they touch.
 pub const forgiven_gap = 2
 
@@ -18,6 +20,22 @@ pub fn segments_of(strokes: [Stroke]) -> List<Segment> {
   }
 
   segments
+}
+
+spec data Share { part: Int, whole: Int }
+
+// Whether some point of the segment rounds to this place.
+pub spec fn Segment.passes_through(self, place: Point) -> Bool {
+  opaque
+
+  any share: Share { place.is_along(@from, @to, share.part, share.whole) }
+}
+
+pub proof fn passes_through_its_ends(segment: Segment) {
+  claim segment.passes_through(segment.from) and segment.passes_through(segment.to)
+
+  passes_at(segment, segment.from, 0, 1)
+  passes_at(segment, segment.to, 1, 1)
 }
 
 // This is positive on one side of the segment's line, negative on the other, and zero on it.
@@ -57,18 +75,36 @@ pub fn Segment.runs_beside(self, other: Segment) -> Bool {
 
 // Where the two cross or meet, unless they lie along the same line.
 pub fn Segment.crossing(self, other: Segment) -> Point? {
+  claim if result is some(place) { @passes_through(place) and other.passes_through(place) }
+
   (near, far) = (other.side_of(@from), other.side_of(@to))
   if near == far or near * far > 0 or @side_of(other.from) * @side_of(other.to) > 0 { return none }
-  @from.toward(@to, F64(near) / F64(near - far))
+  (part, whole) = (near.abs(), (near - far).abs())
+  place = @from.toward(@to, part, whole)
+  proof passes_at(self, place, part, whole)
+  proof is_on_both(self, other, place)
+  place
 }
 
 pub fn Segment.closest_to(self, place: Point) -> Point {
-  @from.toward(@to, (F64(@progress_of(place)) / F64(@progress_of(@to))).clamp(0.0, 1.0))
+  claim @passes_through(result)
+
+  (progress, length_squared) = (@progress_of(place), @progress_of(@to))
+  proof passes_through_its_ends(self)
+  if progress <= 0 { return @from }
+  if progress >= length_squared { return @to }
+  closest = @from.toward(@to, progress, length_squared)
+  proof passes_at(self, closest, progress, length_squared)
+  closest
 }
 
 // The point of each segment that's closest to the other.
 pub fn Segment.closest_points(self, other: Segment) -> (Point, Point) {
+  claim @passes_through(result.0) and other.passes_through(result.1)
+
   if @crossing(other) is some(place) { return (place, place) }
+  proof passes_through_its_ends(self)
+  proof passes_through_its_ends(other)
   pairs = [
     (@from, other.closest_to(@from)),
     (@to, other.closest_to(@to)),

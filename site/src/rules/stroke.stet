@@ -1,5 +1,7 @@
 // One line of kindling, as it was drawn.
-import ./point { Point }
+import ./point { Point, is_blend }
+
+part lemmas/stroke
 
 // No kindling is thinner or thicker than this, whether it was drawn so or tuned.
 pub const thinnest = 2
@@ -12,6 +14,12 @@ pub type Thickness = Int where thinnest <= it <= thickest
 
 pub type Stroke { pub readonly thickness: Thickness, pub readonly points: List<Point> }
   claim @points.size > 0
+  claim every i in 1..@points.size { is_step(@points[i - 1], @points[i]) }
+
+// The weaver relies on this to look for contacts only nearby.
+pub spec fn is_step(from: Point, to: Point) -> Bool {
+  1 <= max((to.x - from.x).abs(), (to.y - from.y).abs()) <= longest_step
+}
 
 pub fn Stroke.new(thickness: Thickness, first: Point) -> Stroke {
   Stroke { thickness, points: [first] }
@@ -30,9 +38,24 @@ pub fn Stroke.tip(self) -> Point { @points[@points.size - 1] }
 
 // Goes on in a straight line, in even steps.
 pub fn Stroke.extend_to(edit self, target: Point) {
+  claim @tip() == target and @thickness == old @thickness
+  claim @points.starts_with(old @points)
+
   from = @tip()
   steps = max((target.x - from.x).abs(), (target.y - from.y).abs()).ceil_div(longest_step)
-  for step in 1..=steps { @points.push(from.toward(target, F64(step) / F64(steps))) }
+  for step in 1..steps + 1 {
+    invariant @points.size > 0 and @points.starts_with(old @points)
+    invariant every i in 1..@points.size { is_step(@points[i - 1], @points[i]) }
+    invariant if steps > 0 {
+      @points[@points.size - 1].is_along(from, target, step - 1, steps)
+    } else {
+      @points == old @points
+    }
+
+    next = from.toward(target, step, steps)
+    proof steps_are_short(from, target, @points[@points.size - 1], next, step, steps)
+    @points.push(next)
+  }
 }
 
 pub fn Stroke.passes_within(self, reach: Int, place: Point) -> Bool {

@@ -1,0 +1,40 @@
+// Why the points that are worked out on a segment do lie on it.
+part of segment
+
+proof fn passes_at(segment: Segment, place: Point, part: Int, whole: Int) {
+  require place.is_along(segment.from, segment.to, part, whole)
+  claim segment.passes_through(place)
+
+  share = Share { part, whole }
+  prove place.is_along(segment.from, segment.to, share.part, share.whole)
+}
+
+proof fn is_on_both(a: Segment, b: Segment, place: Point) {
+  spec near = b.side_of(a.from)
+  spec far = b.side_of(a.to)
+  spec first = a.side_of(b.from)
+  spec second = a.side_of(b.to)
+
+  require near != far and near * far <= 0 and first * second <= 0
+  require place.is_along(a.from, a.to, near.abs(), (near - far).abs())
+
+  claim b.passes_through(place)
+
+  prove second - first == near - far
+  prove (a.from.x - b.from.x) * (near - far) + (a.to.x - a.from.x) * near
+    == (b.from.x - b.to.x) * first
+  prove (a.from.y - b.from.y) * (near - far) + (a.to.y - a.from.y) * near
+    == (b.from.y - b.to.y) * first
+  straddle_zero(near, far)
+  straddle_zero(first, second)
+  if near > far {
+    passes_at(b, place, -first, near - far)
+  } else {
+    passes_at(b, place, first, far - near)
+  }
+}
+
+proof fn straddle_zero(a: Int, b: Int) {
+  require a * b <= 0
+  claim min(a, b) <= 0 <= max(a, b)
+}
