@@ -7,6 +7,11 @@ import ./segment { Segment }
 // crossing if one goes on from where the other ends.
 pub data Contact { first: Int, second: Int, on_first: Point, on_second: Point, is_crossing: Bool }
 
+pub spec fn Contact.is_among(self, segments: [Segment]) -> Bool {
+  (some(a), some(b)) = (segments.get(@first), segments.get(@second)) else return false
+  a.touches(b) and a.passes_through(@on_first) and b.passes_through(@on_second)
+}
+
 // How much longer than the step across a contact a short way may be. The first is enough to go
 // round a corner, and the second joins lines that run side by side about every 30 units. With the
 // step across and a segment of each line, that makes the 80 units by which one may trail.
@@ -14,6 +19,8 @@ const detour_at_an_angle = 18
 const detour_side_by_side = 40
 
 pub fn junctions_among(segments: [Segment], take contacts: List<Contact>) -> List<Contact> {
+  claim every junction in result { (old contacts).has(junction) }
+
   // Crossings come first, and are all kept. Then lines are joined where they come closest.
   contacts.sort_by(it => if it.is_crossing {
     -1

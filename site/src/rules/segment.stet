@@ -1,5 +1,5 @@
 // The straight piece between two neighboring points of a stroke.
-import ./point { Point }
+import ./point { Point, is_blend }
 import ./stroke { Stroke, Thickness }
 
 part lemmas/segment
@@ -10,7 +10,23 @@ pub const forgiven_gap = 2
 // It doesn't know its stroke, so junctions can't depend on how a picture is divided into strokes.
 pub data Segment { from: Point, to: Point, thickness: Thickness }
 
+// What was drawn: a segment from each point of each stroke to the next.
+pub spec fn drawn_in(strokes: [Stroke]) -> [Segment] {
+  strokes.flat_map(stroke => range_list(1, stroke.points.size).map(i => piece_of(stroke, i)))
+}
+
+spec fn piece_of(stroke: Stroke, i: Int) -> Segment {
+  Segment {
+    from: stroke.points.get(i - 1) else stroke.points[0],
+    to: stroke.points.get(i) else stroke.points[0],
+    thickness: stroke.thickness,
+  }
+}
+
 pub fn segments_of(strokes: [Stroke]) -> List<Segment> {
+  claim result == drawn_in(strokes)
+  claim every segment in result { segment.from != segment.to }
+
   var segments = List<Segment>()
   for stroke in strokes {
     for i in 1..stroke.points.size {
@@ -36,6 +52,22 @@ pub proof fn passes_through_its_ends(segment: Segment) {
 
   passes_at(segment, segment.from, 0, 1)
   passes_at(segment, segment.to, 1, 1)
+}
+
+pub proof fn ends_at_its_farthest(segment: Segment, place: Point) {
+  require segment.passes_through(place)
+  claim place == segment.to
+    or place.distance_squared(segment.from) < segment.to.distance_squared(segment.from)
+
+  prove every share: Share {
+    if place.is_along(segment.from, segment.to, share.part, share.whole) {
+      place == segment.to
+        or place.distance_squared(segment.from) < segment.to.distance_squared(segment.from)
+    }
+  } by {
+    stays_between(place.x, segment.from.x, segment.to.x, share.part, share.whole)
+    stays_between(place.y, segment.from.y, segment.to.y, share.part, share.whole)
+  }
 }
 
 // This is positive on one side of the segment's line, negative on the other, and zero on it.

@@ -2,17 +2,36 @@
 import ./junctions { Contact, junctions_among }
 import ./network { Network }
 import ./point { Point }
-import ./segment { Segment, forgiven_gap, segments_of }
+import ./segment {
+  Segment, drawn_in, ends_at_its_farthest, forgiven_gap, passes_through_its_ends, segments_of,
+}
 import ./stroke { Stroke, longest_step, thickest }
+import ./tracing { joins_touching_lines, retraces, retraces_to }
 
 // Two segments that touch begin in the same cell of this size, or in neighboring ones.
 const cell_size = 2 * longest_step + thickest + forgiven_gap
 
 pub fn weave(strokes: [Stroke]) -> Network {
+  // Every line is in the network, whole and once, and all that's added is bridges where lines
+  // touch.
+  claim retraces(result.lines(), drawn_in(strokes))
+  claim every bridge in result.bridges() { joins_touching_lines(bridge, drawn_in(strokes)) }
+
+  // The salamander and the spots stand on the points of lines, so each of those needs a joint.
+  claim every segment in drawn_in(strokes) { has_ends_of(result, segment) }
+
   segments = segments_of(strokes)
   var network = Network()
   var cuts = segments.map(segment => List.filled(1, segment.to))
+  prove every i, segment in segments { are_cuts_of(cuts[i], segment) } by {
+    passes_through_its_ends(segment)
+  }
+
   for contact in junctions_among(segments, contacts_between(segments)) {
+    invariant cuts.size == segments.size and network.lines().is_empty()
+    invariant every i, segment in segments { are_cuts_of(cuts[i], segment) }
+    invariant every bridge in network.bridges() { joins_touching_lines(bridge, segments) }
+
     cuts[contact.first].push(contact.on_first)
     cuts[contact.second].push(contact.on_second)
 
@@ -21,15 +40,58 @@ pub fn weave(strokes: [Stroke]) -> Network {
     network.lay(contact.on_first, contact.on_second, thickness, is_bridge: true)
   }
 
+  spec bridges = network.bridges()
   for i, segment in segments {
-    var from = segment.from
-    for cut in cuts[i].sorted_by(place => place.distance_squared(segment.from)) {
-      network.lay(from, cut, segment.thickness)
-      from = cut
-    }
+    invariant retraces(network.lines(), segments[..i]) and network.bridges() == bridges
+    invariant every laid in segments[..i] { has_ends_of(network, laid) }
+
+    lay_through(edit network, segment, cuts[i], proof_only(segments[..i]))
+    prove segments[..i] + [segment] == segments[..i + 1]
   }
 
   network
+}
+
+spec fn has_ends_of(network: Network, segment: Segment) -> Bool {
+  network.joints.has(segment.from) and network.joints.has(segment.to)
+}
+
+spec fn are_cuts_of(cuts: [Point], segment: Segment) -> Bool {
+  cuts.has(segment.to) and every cut in cuts { segment.passes_through(cut) }
+}
+
+fn lay_through(
+  edit network: Network,
+  segment: Segment,
+  cuts: [Point],
+  earlier: ProofOnly<[Segment]>,
+) {
+  proved require are_cuts_of(cuts, segment) and retraces(network.lines(), earlier)
+  claim retraces(network.lines(), earlier + [segment])
+  claim network.bridges() == old network.bridges()
+  claim network.joints.starts_with(old network.joints)
+  claim segment.from == segment.to or has_ends_of(network, segment)
+
+  var from = segment.from
+  in_order = cuts.sorted_by(place => place.distance_squared(segment.from))
+  for done, cut in in_order {
+    invariant from == if done == 0 { segment.from } else { in_order[done - 1] }
+    invariant retraces_to(network.lines(), earlier, segment, from)
+    invariant network.bridges() == old network.bridges()
+    invariant network.joints.starts_with(old network.joints)
+    invariant from == segment.from
+      or (network.joints.has(segment.from) and network.joints.has(from))
+
+    spec before = network.lines()
+    prove segment.passes_through(cut)
+    prove from.distance_squared(segment.from) <= cut.distance_squared(segment.from)
+    prove if cut == segment.from { from == cut }
+    network.lay(from, cut, segment.thickness)
+    prove if from != cut { network.lines()[..network.lines().size - 1] == before }
+    from = cut
+  }
+
+  proof ends_at_its_farthest(segment, from)
 }
 
 pub fn cell_of(place: Point) -> Int { place.y / cell_size * cells_across + place.x / cell_size }
@@ -39,6 +101,8 @@ const cells_across = 64
 const neighboring_cells = List.filled_by(9, i => (i / 3 - 1) * cells_across + i % 3 - 1)
 
 fn contacts_between(segments: [Segment]) -> List<Contact> {
+  claim every contact in result { contact.is_among(segments) }
+
   var contacts = List<Contact>()
   var cells = Map<Int, List<Int>>()
   for second, segment in segments {
@@ -55,6 +119,8 @@ fn contacts_between(segments: [Segment]) -> List<Contact> {
 }
 
 fn contact_of(segments: [Segment], first: Int, second: Int) -> Contact? {
+  claim if result is some(contact) { contact.is_among(segments) }
+
   a = segments[first]
   b = segments[second]
   reach = (a.thickness + b.thickness) / 2 + forgiven_gap

@@ -53,7 +53,7 @@ test "the grid finds every contact that trying all pairs does" (
   var count = 0
   for second in 0..segments.size {
     for first in 0..second {
-      if contact_of(segments, first, second) is not none { count += 1 }
+      if segments[first].touches(segments[second]) { count += 1 }
     }
   }
 

@@ -38,3 +38,10 @@ proof fn straddle_zero(a: Int, b: Int) {
   require a * b <= 0
   claim min(a, b) <= 0 <= max(a, b)
 }
+
+proof fn stays_between(rounded: Int, from: Int, to: Int, part: Int, whole: Int) {
+  require 0 <= part <= whole and whole > 0 and is_blend(rounded, from, to, part, whole)
+  claim rounded == to or (rounded - from) * (rounded - from) < (to - from) * (to - from)
+
+  prove min(from, to) <= rounded <= max(from, to)
+}
