@@ -4,12 +4,22 @@
 // thickest, and that latest finale is also the easiest to meet. Working back from it gives each
 // joint a hold: a flame that passed sooner would reach a spot early, however thick the rest of its
 // way was. The group can meet just if the quickest fire that obeys the holds reaches all in time.
-import ./fire { Fire, is_fuel_for, spread }
+import ./fire { Fire, is_fuel_for, is_spread, spread }
 import ./network { Network }
+import ./rivals { Rival }
 import ./stroke { thickest, thinnest }
+import ./trails { Trail, end_of, is_earliest, ticks_along }
+
+part lemmas/schedule
 
 // The least and the most fuel that each stretch may be given.
 pub data Leeway { least: List<Int>, most: List<Int> }
+
+pub spec fn Leeway.allows(self, fuel: [Int]) -> Bool {
+  fuel.size == @least.size
+    and fuel.size == @most.size
+    and every i, amount in fuel { @least[i] <= amount <= @most[i] }
+}
 
 // With this much boldness, any line may be given any thickness.
 pub const full_boldness = 100 * thickest / thinnest
@@ -32,10 +42,42 @@ pub fn schedule_for(network: Network, leeway: Leeway, start: Int, group: [Int]) 
   require is_fuel_for(network, leeway.least) and is_fuel_for(network, leeway.most)
   require network.has_joint(start) and group.all(spot => network.has_joint(spot))
 
+  // It only gives up on a group that no fuel within the leeway would bring together.
+  claim if result is none and not group.is_empty() {
+    every rival: Rival { not unites(rival, network, leeway, start, group) }
+  }
+
   backward = spread(network, leeway.most, group, [])
+  prove every rival: Rival {
+    if unites(rival, network, leeway, start, group) { backward.arrivals[start] is not none }
+  } by {
+    a_rival_has_a_way_back(rival, network, leeway, start, group, backward)
+  }
+
   finale = try backward.arrivals[start]
   holds = backward.arrivals.map(ticks_to_go => finale - (ticks_to_go else finale))
   quickest = spread(network, leeway.least, [start], holds)
+  prove every rival: Rival {
+    if unites(rival, network, leeway, start, group) {
+      every spot in group { quickest.arrivals[spot] == finale }
+    }
+  } by {
+    the_quickest_meets_too(rival, network, leeway, start, group, backward, finale, holds, quickest)
+  }
+
   if group.any(spot => quickest.arrivals[spot] != finale) { return none }
   Schedule { finale, holds, quickest }
+}
+
+// The rival keeps within the leeway, and has all of the group catch at its finale.
+pub spec fn unites(
+  rival: Rival,
+  network: Network,
+  leeway: Leeway,
+  start: Int,
+  group: [Int],
+) -> Bool {
+  leeway.allows(rival.fuel)
+    and not group.is_empty()
+    and every spot in group { rival.is_in_time(network, start, spot) }
 }

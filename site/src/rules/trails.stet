@@ -4,7 +4,7 @@
 import ./fire { Fire, is_spread }
 import ./network { Network }
 
-spec data Trail { stretches: [Int] }
+pub spec data Trail { stretches: [Int] }
 
 // The quickest trail from the start to the joint takes this many ticks. It's none if there's no
 // trail.

@@ -1,6 +1,7 @@
 // Chooses each stretch's thickness, so that as many spots as possible catch at the same tick.
 import ./fire { Fire, fuel_as_drawn, ignite, is_fuel_for, spread }
 import ./network { Network }
+import ./rivals { Rival }
 import ./schedule { Leeway, Schedule, full_boldness, schedule_for }
 
 // `finale` is the tick at which the spots meet, unless the fire reaches none of them.
@@ -34,6 +35,16 @@ fn largest_group(
   rest: [Int],
   to_beat: Int,
 ) -> List<Int> {
+  // No rival that has `chosen` in time gets a larger group.
+  claim every rival: Rival {
+    if leeway.allows(rival.fuel)
+        and every spot in chosen { rival.is_in_time(network, start, spot) } {
+      chosen.size + rival.count_in_time(network, start, rest) <= max(to_beat, result.size)
+    }
+  }
+
+  claim result.is_empty() or result.size > to_beat
+
   if chosen.size + rest.size <= to_beat { return [] }
   next = rest.first() else return copy chosen
   var best = List<Int>()
