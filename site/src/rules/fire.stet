@@ -40,6 +40,7 @@ pub fn spread(network: Network, fuel: [Int], sources: [Int], holds: [Int]) -> Fi
   proved require is_fuel_for(network, fuel)
   proved require every source in sources { network.has_joint(source) }
   claim is_spread(result, network, fuel, sources, holds)
+  claim every source in sources { result.routes[source] is none }
 
   unlit: List<Int?> = List.filled(network.joints.size, none)
   var fire = Fire { arrivals: unlit, routes: unlit }

@@ -6,7 +6,7 @@
 // way was. The group can meet just if the quickest fire that obeys the holds reaches all in time.
 import ./fire { Fire, is_fuel_for, is_spread, spread }
 import ./network { Network }
-import ./rivals { Rival }
+import ./rivals { Rival, is_allowed }
 import ./stroke { thickest, thinnest }
 import ./trails { Trail, end_of, is_earliest, ticks_along }
 
@@ -21,11 +21,26 @@ pub spec fn Leeway.allows(self, fuel: [Int]) -> Bool {
     and every i, amount in fuel { @least[i] <= amount <= @most[i] }
 }
 
+// It lets each stretch stay as it's drawn, and lets none be too thin or too thick.
+pub spec fn Leeway.is_sound(self, network: Network) -> Bool {
+  is_allowed(network, @least)
+    and is_allowed(network, @most)
+    and every i, it in network.stretches { @least[i] <= it.length * it.drawn_thickness <= @most[i] }
+}
+
 // With this much boldness, any line may be given any thickness.
 pub const full_boldness = 100 * thickest / thinnest
 
 // A boldness of 200 lets a line be halved or doubled, and one of 100 leaves it as it's drawn.
 pub fn Leeway.new(network: Network, boldness: Int) -> Leeway {
+  proved require boldness >= 100
+  claim result.is_sound(network)
+  claim if boldness == full_boldness {
+    every i, it in network.stretches {
+      result.least[i] == it.length * thinnest and result.most[i] == it.length * thickest
+    }
+  }
+
   Leeway {
     least: network.stretches.map(
       it => max(it.length * it.drawn_thickness * 100 / boldness, it.length * thinnest)
@@ -38,9 +53,31 @@ pub fn Leeway.new(network: Network, boldness: Int) -> Leeway {
 
 pub data Schedule { finale: Int, holds: List<Int>, quickest: Fire }
 
+// The quickest fire obeys the holds, and the thickest lines would be enough to make any fire do so.
+pub spec fn Schedule.is_sound(self, network: Network, leeway: Leeway, start: Int) -> Bool {
+  is_spread(@quickest, network, leeway.least, [start], @holds)
+    and @quickest.routes[start] is none
+    and @holds.size == network.joints.size
+    and @holds[start] == 0
+    and leeway.most.size == network.stretches.size
+    and every i, it in network.stretches {
+      (@holds[it.from] - @holds[it.to]).abs() <= leeway.most[i]
+    }
+}
+
+pub spec fn Schedule.has_in_time(self, spot: Int) -> Bool {
+  0 <= spot < min(@holds.size, @quickest.arrivals.size)
+    and @holds[spot] == @finale
+    and @quickest.arrivals[spot] == @finale
+}
+
 pub fn schedule_for(network: Network, leeway: Leeway, start: Int, group: [Int]) -> Schedule? {
   require is_fuel_for(network, leeway.least) and is_fuel_for(network, leeway.most)
   require network.has_joint(start) and group.all(spot => network.has_joint(spot))
+
+  claim if result is some(plan) {
+    plan.is_sound(network, leeway, start) and every spot in group { plan.has_in_time(spot) }
+  }
 
   // It only gives up on a group that no fuel within the leeway would bring together.
   claim if result is none and not group.is_empty() {

@@ -43,6 +43,22 @@ pub proof fn every_arrival_is_the_earliest(fire: Fire, network: Network, fuel: [
   }
 }
 
+// Whether a joint catches at all doesn't depend on any line's thickness.
+pub proof fn thickness_cuts_nothing_off(
+  network: Network,
+  fuel: [Int],
+  other_fuel: [Int],
+  start: Int,
+  joint: Int,
+  tick: Int?,
+  other_tick: Int?,
+) {
+  claim if is_earliest(network, fuel, start, joint, tick)
+      and is_earliest(network, other_fuel, start, joint, other_tick) {
+    (tick is none) == (other_tick is none)
+  }
+}
+
 // A trail is a list of stretches. This is none unless each goes on from where the last one ended.
 pub spec fn end_of(network: Network, start: Int, trail: [Int]) -> Int? {
   claim if result is some(end) { network.has_joint(end) }
