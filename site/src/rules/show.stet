@@ -1,11 +1,14 @@
 // Everything that happens when a sketch is lit, worked out ahead so that any moment can be shown.
 import ./burn { Burn }
-import ./fire { Fire, fuel_as_drawn, ignite, is_fuel_for, is_spread }
+import ./fire { Fire, fuel_as_drawn, ignite, is_spread }
 import ./network { Network }
 import ./point { Point }
+import ./rivals { Rival, is_allowed }
 import ./stroke { thickest, thinnest }
-import ./trails { every_arrival_is_the_earliest, is_earliest }
-import ./tuning { tune }
+import ./trails { every_arrival_is_the_earliest, is_earliest, there_is_one_earliest }
+import ./tuning { Tuning, tune }
+
+part lemmas/show
 
 // At this rate, a flame crosses the floor in six seconds along a line that's 5 thick.
 pub const ticks_per_second = 10_000
@@ -68,6 +71,12 @@ pub fn Show.new(network: Network, start: Point?, spots: [Point], is_tuned: Bool)
     result.finale == result.flares.filter_map(flare => flare.tick).max()
   }
 
+  // With tuning, no other thicknesses would have more spots flare together.
+  claim if is_tuned { is_unrivaled(result, network, start, spots) }
+
+  // Either way, some spot flares at the finale, and there's only none if the fire reaches no spot.
+  claim has_a_true_finale(result)
+
   drawn = fuel_as_drawn(network)
   source = joint_under(network, start) else {
     flares = spots.map(place => Flare { place, tick: none, drawn_tick: none })
@@ -89,7 +98,6 @@ pub fn Show.new(network: Network, start: Point?, spots: [Point], is_tuned: Bool)
   }
 
   // The tuner only proposes thicknesses. Every time that's shown comes from burning them.
-  if not is_fuel_for(network, fuel) { panic("the tuner left a stretch with no fuel") }
   blaze = ignite(network, fuel, source)
   flares = spots.map(place => Flare {
     place,
@@ -115,7 +123,32 @@ pub fn Show.new(network: Network, start: Point?, spots: [Point], is_tuned: Bool)
       and is_earliest(network, fuel, source, network.stretches[i].to, fuse.burn?.to_tick)
   }
 
+  if is_tuned {
+    proof the_tuner_is_shown_truly(show, network, start, source, spots, Tuning { fuel, finale })
+  }
+
   show
+}
+
+spec fn is_unrivaled(show: Show, network: Network, start: Point?, spots: [Point]) -> Bool {
+  every rival: Rival {
+    if is_allowed(network, rival.fuel) {
+      count_caught(network, rival, start, spots)
+        <= show.flares.count(flare => flare.tick is not none and flare.tick == show.finale)
+    }
+  }
+}
+
+spec fn count_caught(network: Network, rival: Rival, start: Point?, spots: [Point]) -> Int {
+  spots.count(place => is_caught(network, rival.fuel, start, place, some(rival.finale)))
+}
+
+spec fn has_a_true_finale(show: Show) -> Bool {
+  if show.finale is none {
+    every flare in show.flares { flare.tick is none }
+  } else {
+    any flare in show.flares { flare.tick == show.finale }
+  }
 }
 
 spec fn fuel_in(show: Show) -> [Int] { show.fuses.map(fuse => fuse.fuel) }
@@ -169,6 +202,7 @@ fn arrival_at(network: Network, blaze: Fire, place: Point) -> Int? {
 fn burns_of(network: Network, fuel: [Int], source: Int, blaze: Fire) -> List<Burn?> {
   proved require is_spread(blaze, network, fuel, [source], [])
   claim result.size == network.stretches.size
+  claim every i, burn in result { burn is none or burn?.fuel == fuel[i] }
 
   // A stretch burns if the fire gets to either end, and each end catches when its joint does.
   claim every i, stretch in network.stretches {
@@ -191,6 +225,9 @@ fn burn_between(from_tick: Int?, to_tick: Int?, fuel: Int) -> Burn? {
 }
 
 fn lay_out(network: Network, fuel: [Int], burns: [Burn?]) -> List<Fuse> {
+  claim result.size == network.stretches.size
+  claim every i, fuse in result { fuel.get(i) == fuse.fuel and burns.get(i) == some(fuse.burn) }
+
   var fuses = List<Fuse>()
   for i, stretch in network.stretches {
     fuses.push(Fuse {

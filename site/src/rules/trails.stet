@@ -43,6 +43,18 @@ pub proof fn every_arrival_is_the_earliest(fire: Fire, network: Network, fuel: [
   }
 }
 
+pub proof fn there_is_one_earliest(
+  network: Network,
+  fuel: [Int],
+  start: Int,
+  joint: Int,
+  tick: Int?,
+  other_tick: Int?,
+) {
+  require is_earliest(network, fuel, start, joint, tick)
+  claim is_earliest(network, fuel, start, joint, other_tick) == (other_tick == tick)
+}
+
 // Whether a joint catches at all doesn't depend on any line's thickness.
 pub proof fn thickness_cuts_nothing_off(
   network: Network,

@@ -12,37 +12,39 @@ part lemmas/tuning
 // `finale` is the tick at which the spots meet, unless the fire reaches none of them.
 pub data Tuning { fuel: List<Int>, finale: Int? }
 
+pub spec fn Tuning.count_in_time(self, network: Network, start: Int, spots: [Int]) -> Int {
+  finale = @finale else return 0
+  Rival { fuel: @fuel, finale }.count_in_time(network, start, spots)
+}
+
 pub fn tune(network: Network, start: Int, spots: [Int]) -> Tuning {
   require network.has_joint(start)
   claim is_allowed(network, result.fuel)
 
   // No other thicknesses bring more spots into time, whenever their finale is.
-  claim if result.finale is some(finale) {
-    every rival: Rival {
-      if is_allowed(network, rival.fuel) {
-        rival.count_in_time(network, start, spots)
-          <= Rival { fuel: result.fuel, finale }.count_in_time(network, start, spots)
-      }
+  claim every rival: Rival {
+    if is_allowed(network, rival.fuel) {
+      rival.count_in_time(network, start, spots) <= result.count_in_time(network, start, spots)
     }
   }
 
-  claim (result.finale is none) == every spot in spots {
-    is_earliest(network, fuel_as_drawn(network), start, spot, none)
-  }
+  claim result.finale is none or result.count_in_time(network, start, spots) > 0
 
   drawn = fuel_as_drawn(network)
   drawn_fire = ignite(network, drawn, start)
   proof every_arrival_is_the_earliest(drawn_fire, network, drawn, start)
   arrivals = drawn_fire.arrivals
-  prove every spot in 0..arrivals.size {
-    (arrivals[spot] is none) == is_earliest(network, drawn, start, spot, none)
-  } by {
-    thickness_cuts_nothing_off(network, drawn, drawn, start, spot, arrivals[spot], none)
-  }
 
   // Of two groups of the same size, the one with the later spots makes the better finale.
   candidates =
     spots.filter(spot => arrivals[spot] is not none).sorted_by(spot => -(arrivals[spot] else 0))
+  prove every rival: Rival {
+    rival.count_in_time(network, start, spots) == rival.count_in_time(network, start, candidates)
+  } by {
+    only_lit_spots_count(rival, network, drawn, start, arrivals, spots)
+    prove is_permutation(candidates, spots.filter(spot => arrivals[spot] is not none))
+  }
+
   if candidates.is_empty() { return Tuning { fuel: drawn, finale: none } }
 
   group = largest_group(network, Leeway(network, full_boldness), start, [], candidates, 0)
@@ -53,13 +55,6 @@ pub fn tune(network: Network, start: Int, spots: [Int]) -> Tuning {
   spec own = Rival { fuel, finale: plan.finale }
   prove every spot in group { own.is_in_time(network, start, spot) }
   prove own.count_in_time(network, start, group) == group.size
-  prove every rival: Rival {
-    rival.count_in_time(network, start, spots) == rival.count_in_time(network, start, candidates)
-  } by {
-    only_lit_spots_count(rival, network, drawn, start, arrivals, spots)
-    prove is_permutation(candidates, spots.filter(spot => arrivals[spot] is not none))
-  }
-
   prove group.size <= own.count_in_time(network, start, spots)
   prove every rival: Rival {
     if is_allowed(network, rival.fuel) {
@@ -67,6 +62,10 @@ pub fn tune(network: Network, start: Int, spots: [Int]) -> Tuning {
     }
   }
 
+  // The drawing itself is a rival, with at least one spot in time.
+  spec as_drawn = Rival { fuel: drawn, finale: arrivals[candidates[0]] else 0 }
+  prove as_drawn.is_in_time(network, start, candidates[0])
+  prove as_drawn.count_in_time(network, start, candidates) > 0
   Tuning { fuel, finale: plan.finale }
 }
 
