@@ -1,9 +1,9 @@
 // The rules about lines that touch, tried on generated drawings. The geometry here is a slow model
 // that shares nothing with the weaver's.
 import random
-import ./fire { fuel_as_drawn, ignite }
 import ./helpers { arrival, at, line }
 import ./point { Point }
+import ./show { Show }
 import ./stroke { Stroke, Thickness }
 import ./weave { weave }
 
@@ -96,21 +96,22 @@ test "a flame and each tooth that it touches catch within 0.1 s" (teeth: [Tooth;
   }
 }
 
-// A stretch that the fire reaches, with the ticks at which its ends catch.
-data Burned { piece: Piece, from_tick: Int, to_tick: Int }
+// A stretch that the fire reaches, with the ticks at which its ends catch, and how many ticks each
+// unit of it takes to burn.
+data Burned { piece: Piece, from_tick: Int, to_tick: Int, pace: F64 }
 
-fn burn(strokes: [Stroke], start: Point) -> List<Burned> {
-  network = weave(strokes)
-  source = network.joint_at(start) else panic("the start isn't on a line")
-  arrivals = ignite(network, fuel_as_drawn(network), source).arrivals
-  network.stretches.filter_map(stretch => Burned {
+// The show that the page would play. It's as drawn, unless there are spots to tune it for.
+fn burn(strokes: [Stroke], start: Point, spots: [Point] = []) -> List<Burned> {
+  show = Show(weave(strokes), start, spots, true)
+  show.fuses.filter_map(fuse => Burned {
     piece: Piece {
-      from: place_of(network.joints[stretch.from]),
-      to: place_of(network.joints[stretch.to]),
-      thickness: stretch.drawn_thickness,
+      from: place_of(fuse.from),
+      to: place_of(fuse.to),
+      thickness: fuse.drawn_fuel / fuse.length,
     },
-    from_tick: try arrivals[stretch.from],
-    to_tick: try arrivals[stretch.to],
+    from_tick: try fuse.burn?.from_tick,
+    to_tick: try fuse.burn?.to_tick,
+    pace: 10.0 * F64(fuse.fuel) / F64(fuse.length),
   })
 }
 
@@ -119,10 +120,9 @@ const rounding = 0.71
 
 fn tick_at(burned: [Burned], place: Place) -> F64? {
   ticks = burned.filter(it => it.piece.distance_to(place) <= rounding).map(it => {
-    pace = F64(10 * it.piece.thickness)
     min(
-      F64(it.from_tick) + pace * apart(it.piece.from, place),
-      F64(it.to_tick) + pace * apart(it.piece.to, place),
+      F64(it.from_tick) + it.pace * apart(it.piece.from, place),
+      F64(it.to_tick) + it.pace * apart(it.piece.to, place),
     )
   })
 
@@ -149,6 +149,27 @@ fn doodle(seed: u64, thicknesses: [Thickness]) -> List<Stroke> {
 // README.md promises that no line trails another by more than it takes to burn this many units.
 const most_trailing = 80
 
+// The thickest line "there" is the thickest within this many units.
+const nearby = 40.0
+
+fn expect_little_trailing(strokes: [Stroke], burned: [Burned]) {
+  samples = pieces_of(strokes).flat_map(piece => [0.0, 0.25, 0.5, 0.75, 1.0].map(share => {
+    place = piece.place_at(share)
+    (place, piece.thickness, tick_at(burned, place))
+  }))
+
+  for (place, thickness, tick) in samples {
+    lit = tick else continue
+    paces = burned.filter(it => it.piece.distance_to(place) <= nearby).map(it => it.pace)
+    limit = F64(most_trailing) * (paces.max() else panic("the place is on a burned stretch"))
+    for (other_place, other_thickness, other_tick) in samples {
+      if is_touch(apart(place, other_place), thickness, other_thickness) {
+        expect other_tick is some(caught) and caught <= lit + limit
+      }
+    }
+  }
+}
+
 test "wherever lines touch, one catches soon after the other" (
   seed: u64,
   thicknesses: [Thickness; 2],
@@ -158,21 +179,49 @@ test "wherever lines touch, one catches soon after the other" (
   points = strokes.flat_map(stroke => stroke.points)
   if points.is_empty() { return }
   burned = burn(strokes, points[Int(start) % points.size])
-  limit = F64(10 * most_trailing * max(thicknesses[0], thicknesses[1]))
-  pieces = pieces_of(strokes)
-  samples = pieces.flat_map(piece => [0.0, 0.25, 0.5, 0.75, 1.0].map(share => {
-    place = piece.place_at(share)
-    (place, piece.thickness, tick_at(burned, place))
-  }))
+  expect not burned.is_empty()
+  expect_little_trailing(strokes, burned)
+}
 
-  for (place, thickness, tick) in samples {
-    lit = tick else continue
-    for (other_place, other_thickness, other_tick) in samples {
-      if is_touch(apart(place, other_place), thickness, other_thickness) {
-        expect other_tick is some(caught) and caught <= lit + limit
-      }
-    }
+test "that still holds once the tuner has changed the lines" (
+  seed: u64,
+  thicknesses: [Thickness; 2],
+) {
+  strokes = doodle(seed, thicknesses)
+  points = strokes.flat_map(stroke => stroke.points)
+  if points.is_empty() { return }
+  var rng = random.new(seed +% 1)
+  marked = List.filled_by(3 + rng.below(7), _ => points[rng.below(points.size)])
+  burned = burn(strokes, marked[0], spots: marked[1..])
+  expect not burned.is_empty()
+  expect_little_trailing(strokes, burned)
+}
+
+// One arm is eight times as long as the other, so the short one is thickened all that it can be.
+test "twigs that are thickened all the way trail by at most 1.28 s" {
+  strokes = [
+    line([(100, 20), (100, 600), (1200, 600)]),
+    line([(100, 20), (310, 20)]),
+    line([(110, 26), (310, 26)]),
+  ]
+  burned = burn(strokes, at(100, 20), spots: [at(310, 20), at(1200, 600)])
+  expect tick_at(burned, place_of(at(310, 20))) == 33_600.0
+  for x in 110..=310 {
+    upper = tick_at(burned, place_of(at(x, 20))) else panic("the upper twig is unlit")
+    lower = tick_at(burned, place_of(at(x, 26))) else panic("the lower twig is unlit")
+    expect (upper - lower).abs() <= 12_800.0
   }
+}
+
+test "lines that the tuner thickens until they overlap still don't light each other" {
+  strokes = [
+    line([(100, 20), (100, 600), (1200, 600)]),
+    line([(100, 20), (310, 20)]),
+    line([(150, 28), (310, 28)]),
+  ]
+  burned = burn(strokes, at(100, 20), spots: [at(310, 20), at(1200, 600)])
+  expect tick_at(burned, place_of(at(310, 20))) == 33_600.0
+  expect tick_at(burned, place_of(at(310, 28))) is none
 }
 
 test "fire only runs along a line, or across to one that touches it" (
