@@ -133,3 +133,101 @@ test "spots on both sides of a narrow candle flare together" {
   // The first spot snaps to (400, 449), which catches at 2.255 s, and the panel rounds that down.
   expect tab.texts(css(".spots li")) == ["In time (2.25 s as drawn)", "In time (2.11 s as drawn)"]
 }
+
+fn summary(tab: BrowserTab) -> Text { tab.texts(css(".summary"))[0] }
+
+test "each picture's button lays it out, and Undo and Redo go between them" {
+  set_time_limit(120s)
+  tab = open_tab("/")
+  cake = summary(tab)
+  expect cake.starts_with("5 of 5 spots") and tab.is_disabled("Undo") and tab.is_disabled("Redo")
+  tab.click("Sheaf of wheat")
+  wheat = summary(tab)
+  expect wheat.starts_with("5 of 5 spots") and wheat != cake
+  expect tab.name_of(css("#floor")) == "The oven floor, with 76 lines of kindling"
+  tab.click("Rosette tart")
+  tart = summary(tab)
+  expect tart.starts_with("6 of 6 spots")
+
+  // A press that changes nothing isn't a step to undo.
+  tab.click("Rosette tart")
+  tab.click("Undo")
+  expect summary(tab) == wheat
+  tab.click("Undo")
+  expect summary(tab) == cake and tab.is_disabled("Undo")
+  tab.click("Redo")
+  expect summary(tab) == wheat
+  tab.click("Redo")
+  expect summary(tab) == tart and tab.is_disabled("Redo")
+
+  // A new change drops what could have been redone.
+  tab.click("Undo")
+  tab.click("Birthday cake")
+  expect summary(tab) == cake and tab.is_disabled("Redo")
+}
+
+test "fire takes 1.2, 2 and 3.6 s to run 400 along Straw, Twig and Branch" {
+  set_time_limit(120s)
+  tab = open_tab("/")
+  tab.click("Clear the floor")
+  tab.click("Tune the thickness")
+  for (label, x, y) in [
+    ("Straw", 200.0, 200.0), ("Twig", 1000.0, 200.0), ("Branch", 600.0, 600.0),
+  ] {
+    // Choosing a thickness goes back to drawing, from whichever tool it was.
+    tab.click(label)
+    expect tab.texts(css(`[aria-pressed="true"]`)) == ["Draw", label]
+    drag_through(tab, [(600.0, 200.0), (x, y)])
+    tab.click("Spots")
+    drag_through(tab, [(x, y)])
+  }
+
+  tab.click("Salamander")
+  drag_through(tab, [(600.0, 200.0)])
+  expect tab.texts(css(".spots li"))
+    == ["2.40 s early.", "1.60 s early.", "In time (3.60 s as drawn)"]
+}
+
+// Where each of these marks is, in hundredths of the timeline.
+fn marks(tab: BrowserTab, selector: Str) -> List<F64> {
+  track = tab.bounding_box(css(".marks"))
+  tab.bounding_boxes(css(selector))
+    .map(mark => (100.0 * (mark.x + mark.width / 2.0 - track.x) / track.width).round())
+}
+
+test "the timeline marks when each spot flares, and tells apart those that are out of time" {
+  set_time_limit(120s)
+  tab = open_corner()
+  drag_through(tab, [(500.0, 200.0)])
+
+  // The spot on the island has no mark.
+  expect tab.texts(css(".clock")) == ["0.00 s / 3.50 s"]
+  expect marks(tab, ".marks span") == [29.0, 29.0, 14.0]
+  expect marks(tab, ".marks .astray") == [14.0]
+  tab.click("Tune the thickness")
+  expect tab.texts(css(".clock")) == ["0.00 s / 4.50 s"]
+  expect marks(tab, ".marks span") == [11.0, 44.0, 22.0]
+  expect marks(tab, ".marks .astray") == [11.0, 22.0]
+}
+
+test "Escape drops a line that's being drawn, and a second finger can't take it over" {
+  set_time_limit(120s)
+  tab = open_tab("/")
+  tab.click("Clear the floor")
+  tab.point_at(css("#floor"), 50.0, 50.0)
+  tab.pointer_down()
+  tab.point_at(css("#floor"), 200.0, 50.0)
+  tab.press("escape")
+  tab.pointer_up()
+  expect summary(tab) == "The floor is bare. Draw something."
+
+  tab.finger_down(css("#floor"), 50.0, 50.0)
+  tab.finger_down(css("#floor"), 50.0, 200.0, finger: 2)
+  tab.finger_move(css("#floor"), 200.0, 200.0, finger: 2)
+  tab.finger_up(finger: 2)
+  tab.finger_move(css("#floor"), 200.0, 50.0)
+  tab.finger_up()
+  expect tab.name_of(css("#floor")) == "The oven floor, with 1 line of kindling"
+  expect tab.color_at(css("#floor"), 120.0, 50.0).a == 255
+  expect tab.color_at(css("#floor"), 120.0, 200.0).a == 0
+}
