@@ -1,4 +1,5 @@
 import test_tabs { BrowserTab, css, open_tab, wait }
+import ./helpers { drag_through, open_corner, scale }
 
 with test_tabs
 
@@ -19,30 +20,6 @@ test "the show plays, pauses, ends and can be lit again" {
   wait(1s)
   tab.click("Rewind")
   expect tab.value("Time") == "0" and tab.is_visible("Light it")
-}
-
-fn scale(tab: BrowserTab) -> F64 { tab.bounding_box(css("#floor")).width / 1200.0 }
-
-fn drag_through(tab: BrowserTab, places: [(F64, F64)]) {
-  for i, place in places {
-    tab.point_at(css("#floor"), place.0 * scale(tab), place.1 * scale(tab))
-    if i == 0 { tab.pointer_down() }
-  }
-
-  tab.pointer_up()
-}
-
-// Arms of 100 and 400 leave the salamander, and a third line touches neither. Each has a spot.
-fn open_corner() -> BrowserTab {
-  tab = open_tab("/")
-  tab.click("Clear the floor")
-  drag_through(tab, [(300.0, 300.0), (300.0, 200.0), (700.0, 200.0)])
-  drag_through(tab, [(300.0, 700.0), (700.0, 700.0)])
-  tab.click("Salamander")
-  drag_through(tab, [(300.0, 200.0)])
-  tab.click("Spots")
-  for place in [(300.0, 300.0), (700.0, 200.0), (700.0, 700.0)] { drag_through(tab, [place]) }
-  tab
 }
 
 test "spots are brought into time, and those that can't be are pointed out" {

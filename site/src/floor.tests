@@ -1,0 +1,96 @@
+// What the canvas shows at each moment. It's clear wherever nothing is painted.
+import test_tabs { BrowserTab, TestColor, css, open_tab, wait }
+import ./helpers { drag_through, open_corner, scale }
+
+with test_tabs
+
+// The colors at even steps along a level line, in the floor's units.
+fn row(tab: BrowserTab, y: Int, from: Int, to: Int, step: Int) -> List<TestColor> {
+  unit = scale(tab)
+  List.filled_by(
+    (to - from) / step + 1,
+    i => tab.color_at(css("#floor"), F64(from + i * step) * unit, F64(y) * unit),
+  )
+}
+
+fn opacity(tab: BrowserTab, x: Int, y: Int) -> Int { row(tab, y, x, x, 1)[0].a }
+fn is_clear(colors: [TestColor]) -> Bool { colors.all(color => color.a == 0) }
+
+// The air just outside the glow of a line at 400. Sparks are small and few, so it takes several
+// rows.
+fn band(tab: BrowserTab, from: Int) -> List<TestColor> {
+  [364, 370, 376, 382, 418, 424].flat_map(y => row(tab, y, from, from + 150, 2))
+}
+
+test "a flame leaves sparks behind it, and none ahead, and they die out" {
+  set_time_limit(120s)
+  tab = open_tab("/")
+  tab.click("Clear the floor")
+  tab.click("Straw")
+  drag_through(tab, [(200.0, 400.0), (1100.0, 400.0)])
+  tab.click("Salamander")
+  drag_through(tab, [(200.0, 400.0)])
+
+  // The flame is at 700, and its glow reaches neither band.
+  tab.type("Time", "150")
+  expect band(tab, 450).any(color => color.a > 60 and color.r > 200)
+  expect is_clear(band(tab, 800))
+  tab.type("Time", "240")
+  expect is_clear(band(tab, 450))
+}
+
+test "spots flare together at the finale and then fade, and an unlit one never does" {
+  set_time_limit(120s)
+  tab = open_corner()
+
+  // These are 120 from a spot and from every line, so only a flare's glow reaches them.
+  tab.type("Time", "100")
+  expect opacity(tab, 300, 420) == 0 and opacity(tab, 820, 200) == 0
+  tab.type("Time", "101")
+  expect opacity(tab, 300, 420) > 15 and opacity(tab, 820, 200) > 15
+  expect opacity(tab, 820, 700) == 0
+
+  // By now its rays have flown this far, and they're much brighter than its glow.
+  tab.type("Time", "160")
+  expect row(tab, 110, 630, 770, 2).any(color => color.a > 200)
+  tab.type("Time", "350")
+  expect opacity(tab, 300, 420) == 0 and opacity(tab, 820, 200) == 0
+  expect is_clear(row(tab, 110, 630, 770, 2))
+}
+
+test "without tuning, each spot flares when its own flame comes" {
+  set_time_limit(120s)
+  tab = open_corner()
+  tab.click("Tune the thickness")
+  tab.type("Time", "51")
+  expect opacity(tab, 300, 420) > 15 and opacity(tab, 820, 200) == 0
+  tab.type("Time", "200")
+  expect opacity(tab, 820, 200) == 0
+  tab.type("Time", "201")
+  expect opacity(tab, 820, 200) > 15
+}
+
+// Rows that run through the embers, the sparks, the salamander, a flare and the island.
+fn picture(tab: BrowserTab) -> List<TestColor> {
+  [200, 300, 700].flat_map(y => row(tab, y, 200, 800, 20)) + row(tab, 190, 300, 700, 2)
+}
+
+test "a moment looks the same however it's reached" {
+  set_time_limit(120s)
+  notch = each(0, 60, 140)
+  tab = open_corner()
+  tab.set_frame_rate(5)
+  tab.type("Time", "{notch}")
+  first = picture(tab)
+  tab.type("Time", "300")
+  expect picture(tab) != first
+  tab.type("Time", "{notch}")
+  expect picture(tab) == first
+
+  tab.type("Time", "0")
+  tab.click("Light it")
+  wait(5s)
+  expect tab.is_visible("Light again")
+  tab.type("Time", "{notch}")
+  expect picture(tab) == first
+}
