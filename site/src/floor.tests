@@ -94,3 +94,14 @@ test "a moment looks the same however it's reached" {
   tab.type("Time", "{notch}")
   expect picture(tab) == first
 }
+
+// The first painting is the only one with a fresh pen, so this sees a setting that's left behind.
+test "rewinding shows just what the page opened with" {
+  set_time_limit(120s)
+  tab = open_tab("/")
+  first = row(tab, 530, 300, 940, 10)
+  tab.type("Time", "300")
+  expect row(tab, 530, 300, 940, 10) != first
+  tab.click("Rewind")
+  expect row(tab, 530, 300, 940, 10) == first
+}
