@@ -28,11 +28,3 @@ pub spec fn retraces_to(
     and last.from.distance_squared(segment.from) <= tip.distance_squared(segment.from)
     and retraces_to(stretches[..stretches.size - 1], earlier, segment, last.from)
 }
-
-pub spec fn joins_touching_lines(bridge: Segment, drawn: [Segment]) -> Bool {
-  any a in drawn {
-    any b in drawn {
-      a.touches(b) and a.passes_through(bridge.from) and b.passes_through(bridge.to)
-    }
-  }
-}

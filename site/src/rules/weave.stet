@@ -6,7 +6,7 @@ import ./segment {
   Segment, drawn_in, ends_at_its_farthest, forgiven_gap, passes_through_its_ends, segments_of,
 }
 import ./stroke { Stroke, longest_step, thickest }
-import ./tracing { joins_touching_lines, retraces, retraces_to }
+import ./tracing { retraces, retraces_to }
 
 // Two segments that touch begin in the same cell of this size, or in neighboring ones.
 const cell_size = 2 * longest_step + thickest + forgiven_gap
@@ -15,7 +15,13 @@ pub fn weave(strokes: [Stroke]) -> Network {
   // Every line is in the network, whole and once, and all that's added is bridges where lines
   // touch.
   claim retraces(result.lines(), drawn_in(strokes))
-  claim every bridge in result.bridges() { joins_touching_lines(bridge, drawn_in(strokes)) }
+  claim every bridge in result.bridges() {
+    any a in drawn_in(strokes) {
+      any b in drawn_in(strokes) {
+        a.touches(b) and a.passes_through(bridge.from) and b.passes_through(bridge.to)
+      }
+    }
+  }
 
   // The salamander and the spots stand on the points of lines, so each of those needs a joint.
   claim every segment in drawn_in(strokes) { has_ends_of(result, segment) }
@@ -30,7 +36,13 @@ pub fn weave(strokes: [Stroke]) -> Network {
   for contact in junctions_among(segments, contacts_between(segments)) {
     invariant cuts.size == segments.size and network.lines().is_empty()
     invariant every i, segment in segments { are_cuts_of(cuts[i], segment) }
-    invariant every bridge in network.bridges() { joins_touching_lines(bridge, segments) }
+    invariant every bridge in network.bridges() {
+      any a in segments {
+        any b in segments {
+          a.touches(b) and a.passes_through(bridge.from) and b.passes_through(bridge.to)
+        }
+      }
+    }
 
     cuts[contact.first].push(contact.on_first)
     cuts[contact.second].push(contact.on_second)
