@@ -66,6 +66,8 @@ pub proof fn ends_at_its_farthest(segment: Segment, place: Point) {
     }
   } by {
     stays_between(place.x, segment.from.x, segment.to.x, share.part, share.whole)
+
+    // The same goes for the other axis.
     stays_between(place.y, segment.from.y, segment.to.y, share.part, share.whole)
   }
 }
@@ -113,7 +115,6 @@ pub fn Segment.crossing(self, other: Segment) -> Point? {
   if near == far or near * far > 0 or @side_of(other.from) * @side_of(other.to) > 0 { return none }
   (part, whole) = (near.abs(), (near - far).abs())
   place = @from.toward(@to, part, whole)
-  proof passes_at(self, place, part, whole)
   proof is_on_both(self, other, place)
   place
 }
@@ -126,7 +127,6 @@ pub fn Segment.closest_to(self, place: Point) -> Point {
   if progress <= 0 { return @from }
   if progress >= length_squared { return @to }
   closest = @from.toward(@to, progress, length_squared)
-  proof passes_at(self, closest, progress, length_squared)
   closest
 }
 

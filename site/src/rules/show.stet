@@ -5,7 +5,7 @@ import ./network { Network }
 import ./point { Point }
 import ./rivals { Rival, is_allowed }
 import ./stroke { thickest, thinnest }
-import ./trails { every_arrival_is_the_earliest, is_earliest, there_is_one_earliest }
+import ./trails { every_arrival_is_the_earliest, is_earliest }
 import ./tuning { Tuning, tune }
 
 part lemmas/show

@@ -44,14 +44,6 @@ pub fn Stroke.extend_to(edit self, target: Point) {
   from = @tip()
   steps = max((target.x - from.x).abs(), (target.y - from.y).abs()).ceil_div(longest_step)
   for step in 1..steps + 1 {
-    invariant @points.size > 0 and @points.starts_with(old @points)
-    invariant every i in 1..@points.size { is_step(@points[i - 1], @points[i]) }
-    invariant if steps > 0 {
-      @points[@points.size - 1].is_along(from, target, step - 1, steps)
-    } else {
-      @points == old @points
-    }
-
     next = from.toward(target, step, steps)
     proof steps_are_short(from, target, @points[@points.size - 1], next, step, steps)
     @points.push(next)

@@ -37,37 +37,7 @@ pub proof fn every_arrival_is_the_earliest(fire: Fire, network: Network, fuel: [
 
     if tick is some(caught) {
       the_fire_came_by_a_trail(fire, network, fuel, start, joint, caught)
-      trail = Trail { stretches: trail_to(fire, network, joint, caught) }
-      prove end_of(network, start, trail.stretches) == joint
     }
-  }
-}
-
-pub proof fn there_is_one_earliest(
-  network: Network,
-  fuel: [Int],
-  start: Int,
-  joint: Int,
-  tick: Int?,
-  other_tick: Int?,
-) {
-  require is_earliest(network, fuel, start, joint, tick)
-  claim is_earliest(network, fuel, start, joint, other_tick) == (other_tick == tick)
-}
-
-// Whether a joint catches at all doesn't depend on any line's thickness.
-pub proof fn thickness_cuts_nothing_off(
-  network: Network,
-  fuel: [Int],
-  other_fuel: [Int],
-  start: Int,
-  joint: Int,
-  tick: Int?,
-  other_tick: Int?,
-) {
-  claim if is_earliest(network, fuel, start, joint, tick)
-      and is_earliest(network, other_fuel, start, joint, other_tick) {
-    (tick is none) == (other_tick is none)
   }
 }
 

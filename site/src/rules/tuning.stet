@@ -1,11 +1,9 @@
 // Chooses each stretch's thickness, so that as many spots as possible catch at the same tick.
-import ./fire {
-  Fire, fuel_as_drawn, has_crossed, ignite, is_fed, is_fuel_for, is_passed_on, is_spread, spread,
-}
+import ./fire { Fire, fuel_as_drawn, ignite, is_fuel_for, is_spread, spread }
 import ./network { Network, Stretch }
 import ./rivals { Rival, is_allowed }
 import ./schedule { Leeway, Schedule, full_boldness, schedule_for }
-import ./trails { every_arrival_is_the_earliest, is_earliest, thickness_cuts_nothing_off }
+import ./trails { every_arrival_is_the_earliest, is_earliest }
 
 part lemmas/tuning
 
@@ -140,11 +138,6 @@ fn thin_late_approaches(
   drawn = fuel_as_drawn(network)
   var fuel = drawn
   for done, spot in group {
-    invariant leeway.allows(fuel)
-    invariant every earlier in group[..done] {
-      has_a_quick_way(network, fuel, plan, start, earlier)
-    }
-
     legs = legs_back_from(network, leeway, plan, start, spot)
     share = share_to_keep(legs, leeway.least, drawn, plan)
     spec before = fuel
@@ -172,10 +165,7 @@ fn share_to_keep(legs: [Leg], floors: [Int], drawn: [Int], plan: Schedule) -> In
 
   var least = 0, spare = 0, share = whole_share
   for done, leg in legs {
-    invariant least == fuel_on(legs[..done], floors)
-      and least + spare == fuel_on(legs[..done], drawn)
     invariant share >= 0 and spare >= 0
-    invariant every k in 0..done { can_keep(share, legs, k, floors, drawn, plan) }
 
     least += floors[leg.stretch]
     spare += drawn[leg.stretch] - floors[leg.stretch]
@@ -183,12 +173,9 @@ fn share_to_keep(legs: [Leg], floors: [Int], drawn: [Int], plan: Schedule) -> In
     prove least == fuel_on(legs[..done + 1], floors)
       and least + spare == fuel_on(legs[..done + 1], drawn)
     prove slack >= 0
-    spec before = share
     if spare > 0 { share = min(share, slack * whole_share / spare) }
     prove spare * share <= slack * whole_share
-    prove every k in 0..done { can_keep(share, legs, k, floors, drawn, plan) } by {
-      less_can_be_kept(before, share, legs, k, floors, drawn, plan)
-    }
+    prove every k in 0..done { can_keep(share, legs, k, floors, drawn, plan) }
   }
 
   share
@@ -200,11 +187,7 @@ fn keep_share(edit fuel: List<Int>, legs: [Leg], floors: [Int], drawn: [Int], sh
   claim fuel.size == floors.size and every i, floor in floors { floor <= fuel[i] <= (old fuel)[i] }
   claim every leg in legs { is_kept(share, leg.stretch, floors, drawn, fuel) }
 
-  for done, leg in legs {
-    invariant fuel.size == floors.size
-      and every i, floor in floors { floor <= fuel[i] <= (old fuel)[i] }
-    invariant every earlier in legs[..done] { is_kept(share, earlier.stretch, floors, drawn, fuel) }
-
+  for leg in legs {
     floor = floors[leg.stretch]
     kept = (drawn[leg.stretch] - floor) * share / whole_share
     fuel[leg.stretch] = min(fuel[leg.stretch], floor + kept)
@@ -265,10 +248,9 @@ fn thicken_early_approaches(
 
   held = spread(network, fuel, [start], plan.holds)
   for i, stretch in network.stretches {
-    invariant fuel.size == network.stretches.size
-    invariant every other, it in network.stretches {
-      fuel[other]
-        == if other < i { max((old fuel)[other], wait_across(it, held)) } else { (old fuel)[other] }
+    // Each stretch so far has fuel enough to cover the wait between its ends.
+    invariant every other, it in network.stretches[..i] {
+      fuel.get(other) == max((old fuel)[other], wait_across(it, held))
     }
 
     (some(from), some(to)) = (held.arrivals[stretch.from], held.arrivals[stretch.to]) else continue

@@ -89,17 +89,13 @@ fn lay_through(
   for done, cut in in_order {
     invariant from == if done == 0 { segment.from } else { in_order[done - 1] }
     invariant retraces_to(network.lines(), earlier, segment, from)
-    invariant network.bridges() == old network.bridges()
-    invariant network.joints.starts_with(old network.joints)
     invariant from == segment.from
       or (network.joints.has(segment.from) and network.joints.has(from))
 
-    spec before = network.lines()
     prove segment.passes_through(cut)
     prove from.distance_squared(segment.from) <= cut.distance_squared(segment.from)
     prove if cut == segment.from { from == cut }
     network.lay(from, cut, segment.thickness)
-    prove if from != cut { network.lines()[..network.lines().size - 1] == before }
     from = cut
   }
 

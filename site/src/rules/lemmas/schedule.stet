@@ -18,7 +18,6 @@ proof fn a_rival_has_a_way_back(
   require is_spread(backward, network, leeway.most, group, [])
   claim backward.arrivals[start] is not none
 
-  prove is_earliest(network, rival.fuel, start, group[0], some(rival.finale))
   prove every trail: Trail {
     if end_of(network, start, trail.stretches) == group[0] { backward.arrivals[start] is not none }
   } by {
@@ -63,14 +62,9 @@ proof fn a_rival_obeys_holds(
   claim rival.finale <= ticks_along(rival.fuel, trail) + to_go
   decreases to_go
 
-  if group.has(joint) {
-    prove is_earliest(network, rival.fuel, start, joint, some(rival.finale))
-    whole = Trail { stretches: trail }
-    prove rival.finale <= ticks_along(rival.fuel, whole.stretches)
-  } else if backward.routes[joint] is some(route) {
+  if not group.has(joint) and backward.routes[joint] is some(route) {
     next = network.stretches[route].other_end(joint)
     if backward.arrivals[next] is some(left) {
-      prove (trail + [route])[..trail.size] == trail
       a_rival_obeys_holds(
         rival,
         network,
@@ -145,7 +139,6 @@ proof fn the_quickest_meets_too(
     and backward.arrivals[start] == finale
   claim every spot in group { quickest.arrivals[spot] == finale } by {
     a_rival_obeys_holds(rival, network, leeway, start, group, backward, [], start, finale)
-    prove is_earliest(network, rival.fuel, start, spot, some(rival.finale))
     prove every trail: Trail {
       if end_of(network, start, trail.stretches) == spot {
         quickest.arrivals[spot] is some(tick)
@@ -156,7 +149,5 @@ proof fn the_quickest_meets_too(
         rival, network, leeway, start, group, backward, finale, holds, quickest, trail.stretches,
       )
     }
-
-    prove quickest.arrivals[spot] is some(tick) and tick <= finale
   }
 }

@@ -4,9 +4,6 @@ part of segment
 proof fn passes_at(segment: Segment, place: Point, part: Int, whole: Int) {
   require place.is_along(segment.from, segment.to, part, whole)
   claim segment.passes_through(place)
-
-  share = Share { part, whole }
-  prove place.is_along(segment.from, segment.to, share.part, share.whole)
 }
 
 proof fn is_on_both(a: Segment, b: Segment, place: Point) {
@@ -20,11 +17,9 @@ proof fn is_on_both(a: Segment, b: Segment, place: Point) {
 
   claim b.passes_through(place)
 
+  // The crossing is `first / (first - second)` of the way along b, so it rounds the same from
+  // there.
   prove second - first == near - far
-  prove (a.from.x - b.from.x) * (near - far) + (a.to.x - a.from.x) * near
-    == (b.from.x - b.to.x) * first
-  prove (a.from.y - b.from.y) * (near - far) + (a.to.y - a.from.y) * near
-    == (b.from.y - b.to.y) * first
   straddle_zero(near, far)
   straddle_zero(first, second)
   if near > far {
@@ -42,6 +37,4 @@ proof fn straddle_zero(a: Int, b: Int) {
 proof fn stays_between(rounded: Int, from: Int, to: Int, part: Int, whole: Int) {
   require 0 <= part <= whole and whole > 0 and is_blend(rounded, from, to, part, whole)
   claim rounded == to or (rounded - from) * (rounded - from) < (to - from) * (to - from)
-
-  prove min(from, to) <= rounded <= max(from, to)
 }

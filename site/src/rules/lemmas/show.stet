@@ -36,11 +36,6 @@ proof fn flares_count_as_spots(
   if spots.size > 0 {
     last = spots.size - 1
     flares_count_as_spots(network, own, start, spots[..last], flares[..last])
-    if start is some(origin)
-        and network.joint_at(origin) is some(source)
-        and network.joint_at(spots[last]) is some(joint) {
-      there_is_one_earliest(network, own.fuel, source, joint, flares[last].tick, some(own.finale))
-    }
   }
 }
 
@@ -82,7 +77,6 @@ proof fn the_tuner_is_shown_truly(
     prove every i, flare in show.flares { flare.tick is none } by {
       if flare.tick is some(finale) {
         prove count_caught(network, Rival { fuel: tuned.fuel, finale }, start, spots) == 0
-        prove is_caught(network, tuned.fuel, start, spots[i], some(finale))
       }
     }
   }

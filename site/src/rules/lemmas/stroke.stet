@@ -15,6 +15,4 @@ proof fn moves_evenly(from: Int, to: Int, last: Int, next: Int, step: Int, steps
   require is_blend(last, from, to, step - 1, steps) and is_blend(next, from, to, step, steps)
   claim if (to - from).abs() <= longest_step * steps { (next - last).abs() <= longest_step }
   claim if (to - from).abs() >= steps { next != last }
-
-  prove -steps < (next - last) * steps - (to - from) < steps
 }

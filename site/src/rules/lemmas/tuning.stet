@@ -56,19 +56,6 @@ spec fn can_keep(
   least <= whole and (whole - least) * share <= (time_left(leg, plan) - least) * whole_share
 }
 
-proof fn less_can_be_kept(
-  share: Int,
-  less: Int,
-  legs: [Leg],
-  k: Int,
-  floors: [Int],
-  drawn: [Int],
-  plan: Schedule,
-) {
-  require can_keep(share, legs, k, floors, drawn, plan) and less <= share
-  claim can_keep(less, legs, k, floors, drawn, plan)
-}
-
 spec fn is_kept(share: Int, stretch: Int, floors: [Int], drawn: [Int], fuel: [Int]) -> Bool {
   floor = floors.get(stretch) else 0
   ((fuel.get(stretch) else 0) - floor) * whole_share
@@ -102,12 +89,8 @@ proof fn the_way_is_quick(
   claim has_a_quick_way(network, fuel, plan, start, spot)
 
   prove every k, leg in legs { fuel_on(legs[..k + 1], fuel) <= time_left(leg, plan) } by {
-    prove can_keep(share, legs, k, floors, drawn, plan)
     shares_add_up(legs[..k + 1], floors, drawn, fuel, share)
   }
-
-  way = Way { legs }
-  prove leads_back(network, way.legs, spot, start) and is_quick(way.legs, fuel, plan)
 }
 
 proof fn thinning_keeps_a_way_quick(
@@ -121,21 +104,6 @@ proof fn thinning_keeps_a_way_quick(
   require has_a_quick_way(network, before, plan, start, spot)
   require after.size == before.size and every i, amount in after { amount <= before[i] }
   claim has_a_quick_way(network, after, plan, start, spot)
-
-  prove every way: Way {
-    if is_quick(way.legs, before, plan) { is_quick(way.legs, after, plan) }
-  } by {
-    prove every k in 0..way.legs.size {
-      fuel_on(way.legs[..k + 1], after) <= fuel_on(way.legs[..k + 1], before)
-    } by {
-      thinning_adds_no_fuel(way.legs[..k + 1], before, after)
-    }
-  }
-}
-
-proof fn thinning_adds_no_fuel(legs: [Leg], before: [Int], after: [Int]) {
-  require after.size == before.size and every i, amount in after { amount <= before[i] }
-  claim fuel_on(legs, after) <= fuel_on(legs, before)
 }
 
 spec fn wait_across(stretch: Stretch, fire: Fire) -> Int {
@@ -160,22 +128,6 @@ proof fn fuel_stands_in_for_holds(
   claim every i, it in network.stretches {
     after[i] <= max(before[i], (holds[it.from] - holds[it.to]).abs())
   }
-
-  prove every joint, arrival in held.arrivals {
-    if arrival is some(tick) { tick >= max(holds[joint], 0) }
-  }
-
-  prove every i, it in network.stretches {
-    has_crossed(held, network, before, holds, it.from, i)
-      and has_crossed(held, network, before, holds, it.to, i)
-  }
-
-  prove is_fuel_for(network, after)
-  prove every joint, arrival in held.arrivals {
-    if arrival is not none and joint != start { is_fed(held, network, after, [], joint) }
-  }
-
-  prove every joint in 0..network.joints.size { is_passed_on(held, network, after, [], joint) }
 }
 
 proof fn a_quick_way_is_in_time(
@@ -221,13 +173,6 @@ proof fn the_flame_keeps_pace(
 
   if count < legs.size {
     the_flame_keeps_pace(network, fuel, start, plan, held, spot, legs, count + 1)
-    prove has_crossed(held, network, fuel, plan.holds, legs[count].from, legs[count].stretch)
-    prove fuel_on(legs[..count + 1], fuel)
-      == fuel_on(legs[..count], fuel) + fuel[legs[count].stretch]
-  }
-
-  if count > 0 {
-    prove fuel_on(legs[..count], fuel) <= time_left(legs[count - 1], plan)
   }
 }
 
@@ -248,14 +193,5 @@ proof fn only_lit_spots_count(
 
   if spots.last() is some(spot) {
     only_lit_spots_count(rival, network, drawn, start, arrivals, spots[..spots.size - 1])
-    thickness_cuts_nothing_off(
-      network,
-      drawn,
-      rival.fuel,
-      start,
-      spot,
-      arrivals[spot],
-      some(rival.finale),
-    )
   }
 }
