@@ -55,6 +55,24 @@ test "a spot is marked where it's let go, if a line is within reach" {
   expect mark(shelves(), at(200, 279)) == :refused("Put the spot on a line.")
 }
 
+test "the salamander goes on the line that's pressed, though the end of another is close by" {
+  strokes = [
+    line([(100, 100), (200, 200)], thickness: 3),
+    line([(160, 151), (300, 20)], thickness: 3),
+  ]
+  expect dragged(Sketch { strokes }, :placing_start(at(155, 155)), [])
+    == :changed(Sketch { strokes, start: at(150, 150) })
+}
+
+test "a spot that's pressed on the edge of a branch doesn't go to a straw beside it" {
+  strokes = [
+    line([(100, 100), (300, 100)], thickness: 9),
+    line([(154, 109), (154, 300)], thickness: 3),
+  ]
+  expect mark(Sketch { strokes }, at(154, 104))
+    == :changed(Sketch { strokes, spots: [at(150, 100)] })
+}
+
 test "pressing a spot removes just the closest one" {
   row = with_spots([at(500, 100), at(530, 100), at(560, 100)])
   expect mark(row, at(518, 100)) == :changed(with_spots([at(500, 100), at(560, 100)]))
