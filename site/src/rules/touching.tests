@@ -4,6 +4,7 @@ import random
 import ./helpers { arrival, at, line }
 import ./point { Point }
 import ./show { Show }
+import ./sketch { Sketch }
 import ./stroke { Stroke, Thickness }
 import ./weave { weave }
 
@@ -248,4 +249,22 @@ test "lifting the pen along the way changes nothing" (seed: u64, thicknesses: [T
     )
   )
   expect weave(dashes) == weave(strokes)
+}
+
+test "a press on a line snaps to that part of it, or to a line that touches it there" (
+  seed: u64,
+  thicknesses: [Thickness; 2],
+) {
+  sketch = Sketch { strokes: doodle(seed, thicknesses) }
+  pieces = pieces_of(sketch.strokes)
+  var rng = random.new(seed +% 1)
+  for pressed in pieces {
+    middle = pressed.place_at(rng.float())
+    width = F64(pressed.thickness)
+    press =
+      Point.nearest(middle.x + (rng.float() - 0.5) * width, middle.y + (rng.float() - 0.5) * width)
+    if pressed.distance_to(place_of(press)) > width / 2.0 { continue }
+    landed = place_of(sketch.snap(press, 20) else panic("the press is on a line"))
+    expect pieces.any(it => (it.from == landed or it.to == landed) and it.touches(pressed))
+  }
 }
