@@ -130,6 +130,11 @@ pub fn Segment.closest_to(self, place: Point) -> Point {
   closest
 }
 
+// How far a place is from the segment's drawn edge, to within a unit. It's 0 on the kindling.
+pub fn Segment.gap_to(self, place: Point) -> F64 {
+  max(@closest_to(place).distance(place) - F64(@thickness) / 2.0, 0.0)
+}
+
 // The point of each segment that's closest to the other.
 pub fn Segment.closest_points(self, other: Segment) -> (Point, Point) {
   claim @passes_through(result.0) and other.passes_through(result.1)

@@ -1,5 +1,6 @@
 // All that a person has put on the oven floor. Everything else is worked out from it.
 import ./point { Point }
+import ./segment { Segment }
 import ./stroke { Stroke }
 
 pub const max_spots = 8
@@ -15,8 +16,8 @@ pub fn Sketch.is_tidy(self) -> Bool {
     and @spots.size <= max_spots
 }
 
-// The closest point of any line, if one is within reach. The salamander and the spots stand on
-// such points.
+// The point that a press means, if any is within reach: the closest one of the line whose edge is
+// closest. The salamander and the spots stand on such points.
 pub fn Sketch.snap(self, place: Point, reach: Int) -> Point? {
   claim if result is none {
     @strokes.all(stroke => not stroke.passes_within(reach, place))
@@ -25,8 +26,32 @@ pub fn Sketch.snap(self, place: Point, reach: Int) -> Point? {
   claim if result is some(point) { @has_kindling_at(point) and point.is_within(reach, place) }
 
   @strokes
-    .flat_map(stroke => stroke.points.filter(point => point.is_within(reach, place)))
-    .min_by(point => point.distance_squared(place))
+    .flat_map(stroke => footholds_on(stroke, place, reach))
+    .min_by(it => (it.gap, it.point.distance_squared(place)))
+    .map(it => it.point)
+}
+
+// A point of a line, and how far a press is from the kindling that runs to and from that point.
+data Foothold { point: Point, gap: F64 }
+
+fn footholds_on(stroke: Stroke, place: Point, reach: Int) -> List<Foothold> {
+  claim if result.is_empty() { not stroke.passes_within(reach, place) }
+  claim every it in result { stroke.points.has(it.point) and it.point.is_within(reach, place) }
+
+  var footholds = List<Foothold>()
+  for i, point in stroke.points {
+    invariant if footholds.is_empty() {
+      every earlier in stroke.points[..i] { not earlier.is_within(reach, place) }
+    }
+
+    if not point.is_within(reach, place) { continue }
+    thickness = stroke.thickness
+    before = Segment { from: stroke.points.get(i - 1) else point, to: point, thickness }
+    after = Segment { from: point, to: stroke.points.get(i + 1) else point, thickness }
+    footholds.push(Foothold { point, gap: min(before.gap_to(place), after.gap_to(place)) })
+  }
+
+  footholds
 }
 
 pub fn Sketch.has_kindling_at(self, place: Point) -> Bool {
