@@ -105,3 +105,23 @@ test "rewinding shows just what the page opened with" {
   tab.click("Rewind")
   expect row(tab, 530, 300, 940, 10) == first
 }
+
+// Takes the eraser along the floor's middle, and doesn't let go.
+fn begin_sweep(tab: BrowserTab) {
+  tab.click("Erase")
+  tab.point_at(css("#floor"), 100.0 * scale(tab), 400.0 * scale(tab))
+  tab.pointer_down()
+  tab.point_at(css("#floor"), 1100.0 * scale(tab), 400.0 * scale(tab))
+}
+
+test "on a phone, the eraser's trail covers the line that it takes" {
+  set_time_limit(120s)
+  tab = open_tab("/")
+  tab.resize(390, 800)
+  tab.click("Clear the floor")
+  drag_through(tab, [(600.0, 424.0), (800.0, 424.0)])
+  begin_sweep(tab)
+  expect opacity(tab, 300, 424) > 0
+  tab.pointer_up()
+  expect tab.is_visible("The floor is bare. Draw something.")
+}
