@@ -125,3 +125,17 @@ test "on a phone, the eraser's trail covers the line that it takes" {
   tab.pointer_up()
   expect tab.is_visible("The floor is bare. Draw something.")
 }
+
+test "in any window, the eraser takes just the lines that its trail covers" {
+  set_time_limit(120s)
+  tab = open_tab("/")
+  tab.resize(each(390, 560, 1280, 1800), 1200)
+  tab.click("Clear the floor")
+  ends = [(400, 407), (550, 385), (700, 424), (850, 365)]
+  for (x, y) in ends { drag_through(tab, [(F64(x), F64(y)), (F64(x + 80), F64(y))]) }
+  begin_sweep(tab)
+  covered = ends.map(((_, y)) => opacity(tab, 200, y) > 0)
+  tab.pointer_up()
+  expect covered.has(true) and covered.has(false)
+  expect ends.map(((x, y)) => opacity(tab, x + 40, y) == 0) == covered
+}
