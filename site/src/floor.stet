@@ -1,10 +1,11 @@
 // The canvas.
 import browser
 import ./hand
-import ./paint/brush { Vector, ring, streak }
+import ./paint/brush { Vector, disc, ring, streak }
 import ./paint/lines { kindling_color }
 import ./paint/scene { paint_scene }
 import ./playback
+import ./rules/gesture { eraser_radius }
 import ./rules/point { floor_height, floor_width }
 import ./studio
 
@@ -43,8 +44,18 @@ fn paint_gesture(pen: CanvasRenderingContext2D) {
   match held {
     :drawing(path) =>
       streak(pen, path.points.map(it => Vector.of(it)), F64(path.thickness), kindling_color)
-    :erasing(path) => streak(pen, path.points.map(it => Vector.of(it)), 24.0, "#ffffff33")
+    :erasing(path) => paint_trail(pen, path.points.map(it => Vector.of(it)))
     :placing_start(place) | :marking(place) => ring(pen, Vector.of(place), 16.0, 2.0, "white")
+  }
+}
+
+// The eraser's trail covers all that it will take, even if it hasn't moved.
+fn paint_trail(pen: CanvasRenderingContext2D, path: [Vector]) {
+  (radius, color) = (F64(eraser_radius(hand.reach)), "#ffffff33")
+  if path.size == 1 {
+    disc(pen, path[0], radius, color)
+  } else {
+    streak(pen, path, 2.0 * radius, color)
   }
 }
 

@@ -139,3 +139,12 @@ test "in any window, the eraser takes just the lines that its trail covers" {
   expect covered.has(true) and covered.has(false)
   expect ends.map(((x, y)) => opacity(tab, x + 40, y) == 0) == covered
 }
+
+test "the eraser shows what it covers before it has moved" {
+  set_time_limit(120s)
+  tab = open_tab("/")
+  tab.click("Erase")
+  tab.point_at(css("#floor"), 100.0 * scale(tab), 100.0 * scale(tab))
+  tab.pointer_down()
+  expect opacity(tab, 100, 108) > 0 and opacity(tab, 100, 116) == 0
+}

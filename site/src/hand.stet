@@ -17,6 +17,9 @@ pub var tool = Tool.draw
 pub var thickness: Thickness = 5
 pub var held: Gesture? = none
 
+// How far from a line that gesture may be, and still mean it. It's farther on a small screen.
+pub var reach = 0
+
 // Only the pointer that began a gesture can move or end it.
 var pointer_id = 0
 
@@ -41,6 +44,7 @@ pub fn press(event: PointerEvent) {
   playback.seek(0)
   place = place_of(event)
   @pointer_id = event.id
+  @reach = (reach_pixels * F64(floor_width) / event.width).to_int_clamped(20, 60)
   @held = match @tool {
     :draw => Gesture.drawing(Stroke(@thickness, place))
     :erase => Gesture.erasing(Stroke(@thickness, place))
@@ -57,8 +61,7 @@ pub fn release(event: PointerEvent) {
   if event.id != @pointer_id { return }
   finished = @held else return
   cancel()
-  reach = (reach_pixels * F64(floor_width) / event.width).to_int_clamped(20, 60)
-  match finished.finish(studio.sketch, reach) {
+  match finished.finish(studio.sketch, @reach) {
     :changed(next) => studio.change_to(next)
     :refused(reason) => toasts.show(reason)
   }

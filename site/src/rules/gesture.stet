@@ -39,7 +39,7 @@ pub fn Gesture.finish(self, before: Sketch, reach: Int) -> Outcome {
   match self {
     :drawing(path) if path.points.size < 2 => :refused("Drag to draw a line.")
     :drawing(path) => :changed(Sketch { ..before, strokes: before.strokes + [path] })
-    :erasing(path) => :changed(erase(before, path, reach / 2))
+    :erasing(path) => :changed(erase(before, path, eraser_radius(reach)))
     :placing_start(place) => {
       start = before.snap(place, reach) else return :refused("Put the salamander on a line.")
       :changed(Sketch { ..before, start })
@@ -48,10 +48,12 @@ pub fn Gesture.finish(self, before: Sketch, reach: Int) -> Outcome {
   }
 }
 
-fn erase(before: Sketch, path: Stroke, reach: Int) -> Sketch {
+pub fn eraser_radius(reach: Int) -> Int { reach / 2 }
+
+fn erase(before: Sketch, path: Stroke, radius: Int) -> Sketch {
   var touched = Set<Int>()
   for position, line in before.strokes {
-    if path.points.any(place => line.passes_within(reach, place)) { touched.add(position) }
+    if path.points.any(place => line.passes_within(radius, place)) { touched.add(position) }
   }
 
   before.without_strokes(touched)

@@ -36,7 +36,9 @@ data Foothold { point: Point, gap: F64 }
 
 fn footholds_on(stroke: Stroke, place: Point, reach: Int) -> List<Foothold> {
   claim if result.is_empty() { not stroke.passes_within(reach, place) }
-  claim every it in result { stroke.points.has(it.point) and it.point.is_within(reach, place) }
+  claim every it in result {
+    stroke.points.has(it.point) and it.point.is_within(reach, place)
+  }
 
   var footholds = List<Foothold>()
   for i, point in stroke.points {
