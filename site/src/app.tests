@@ -165,6 +165,14 @@ test "fire takes 1.2, 2 and 3.6 s to run 400 along Straw, Twig and Branch" {
     == ["2.40 s early.", "1.60 s early.", "In time (3.60 s as drawn)"]
 }
 
+test "a spot that's out of time by a hair isn't said to be 0.00 s early" {
+  set_time_limit(120s)
+  tab = open_tab("/")
+  tab.click("Rosette tart")
+  tab.click("Tune the thickness")
+  expect tab.texts(css(".spots .astray"))[..2] == ["Under 0.01 s early.", "0.55 s early."]
+}
+
 // Where each of these marks is, in hundredths of the timeline.
 fn marks(tab: BrowserTab, selector: Str) -> List<F64> {
   track = tab.bounding_box(css(".marks"))
