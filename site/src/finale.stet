@@ -2,7 +2,7 @@
 import ./hand
 import ./rules/show { Flare }
 import ./studio
-import ./wording { seconds }
+import ./wording { offset, seconds }
 
 live in_time = studio.planned.flares.count(flare => studio.planned.timing(flare) == :in_time)
 
@@ -19,8 +19,8 @@ fn verdict(flare: Flare) -> Text {
   why = if studio.is_tuned { " No thickness brings it into time with the rest." } else { "" }
   match studio.planned.timing(flare) {
     :in_time => "In time ({seconds(flare.drawn_tick else 0)} as drawn)"
-    :early(ticks) => "{seconds(ticks)} early.{why}"
-    :late(ticks) => "{seconds(ticks)} late.{why}"
+    :early(ticks) => "{offset(ticks)} early.{why}"
+    :late(ticks) => "{offset(ticks)} late.{why}"
     :unreached => "Unlit. No line joins it to the salamander."
   }
 }
