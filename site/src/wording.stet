@@ -6,7 +6,9 @@ pub fn seconds(ticks: Int) -> Text { "{(F64(ticks) / F64(ticks_per_second)).to_f
 expect seconds(12_000) == "1.20 s"
 
 // How far out of time a spot is, to begin a sentence with.
-pub fn offset(ticks: Int) -> Text { seconds(ticks) }
+pub fn offset(ticks: Int) -> Text {
+  if ticks < ticks_per_second / 100 { "Under 0.01 s" } else { seconds(ticks) }
+}
 
 test "a spot that's out of time is out by something, and by about what's said" {
   for ticks in 1..=2 * ticks_per_second {
