@@ -216,3 +216,16 @@ test "Escape drops a line that's being drawn, and a second finger can't take it 
   expect tab.color_at(css("#floor"), 120.0, 50.0).a == 255
   expect tab.color_at(css("#floor"), 120.0, 200.0).a == 0
 }
+
+// How tall the floor is, together with the play button and the timeline below it.
+fn stage_height(tab: BrowserTab) -> F64 {
+  controls = tab.bounding_box(css(".transport"))
+  controls.y + controls.height - tab.bounding_box(css("#floor")).y
+}
+
+test "on a phone that's turned sideways, the whole floor shows together with its timeline" {
+  set_time_limit(120s)
+  tab = open_tab("/")
+  tab.resize(844, 390)
+  expect stage_height(tab) <= 390.0
+}
