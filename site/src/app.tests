@@ -229,3 +229,19 @@ test "on a phone that's turned sideways, the whole floor shows together with its
   tab.resize(844, 390)
   expect stage_height(tab) <= 390.0
 }
+
+test "in a window of any shape, the floor keeps its own, and fits along with its timeline" {
+  set_time_limit(120s)
+  tab = open_tab("/")
+  for width in [320, 390, 568, 844, 960, 961, 1280, 2560] {
+    for height in [280, 390, 460, 600, 800, 1440] {
+      tab.resize(width, height)
+      floor = tab.bounding_box(css("#floor"))
+      expect stage_height(tab) <= F64(height) and not tab.overflows_horizontally(css("html"))
+      expect (floor.width - 1.5 * floor.height).abs() < 1.0
+
+      // It isn't made to fit by being tiny.
+      expect floor.width >= F64(width) / 2.0 or floor.height >= F64(height) / 2.0
+    }
+  }
+}
