@@ -13,6 +13,7 @@ html, body { background: #120b08 }
 .bakery {
   /* The oven is as wide as it can be while its controls still fit in the window. */
   --oven-width: max(40rem, (100dvh - 14rem) * 1.5);
+  --transport-height: 3.5rem;
   max-width: calc(var(--oven-width) + 23rem);
   background: none;
   margin: auto;
@@ -28,7 +29,10 @@ main { display: grid; grid-template-columns: minmax(0, 1fr) 19rem; gap: 1.5rem; 
 
 #floor {
   width: 100%;
+  /* However short the window is, the whole floor can be seen while the timeline is dragged. */
+  max-width: calc((100svh - var(--transport-height)) * 1.5);
   height: auto;
+  justify-self: center;
   aspect-ratio: 3 / 2;
   border-radius: 0.75rem;
   background: radial-gradient(ellipse, transparent 35%, #080403cc), url(./bricks.svg) 0 0 / 50% 50%;
@@ -57,5 +61,9 @@ main { display: grid; grid-template-columns: minmax(0, 1fr) 19rem; gap: 1.5rem; 
 @media (max-width: 60rem) {
   .bakery { padding: 0.75rem }
   main { grid-template-columns: minmax(0, 1fr) }
+}
+
+@media (max-width: 40rem) {
+  .bakery { --transport-height: 7.5rem }
   .timeline { order: 1; flex-basis: 100%; margin-top: 0.5rem }
 }
