@@ -1,6 +1,6 @@
 // What a person has made isn't lost.
-import test_tabs { BrowserTab, css }
-import ./helpers { open_corner }
+import test_tabs { BrowserTab, css, open_tab }
+import ./helpers { drag_through, open_corner }
 
 with test_tabs
 
@@ -21,4 +21,37 @@ test "the lines, the salamander and the spots are still there after a reload" {
     "In time (2.00 s as drawn)",
     "Unlit. No line joins it to the salamander.",
   ]
+}
+
+type Change = draw | start | spot | erase | clear | picture | undo | redo
+
+// Each of these changes the floor of `open_corner`, and Redo has a step to bring back.
+fn make(tab: BrowserTab, change: Change) {
+  match change {
+    :draw => use_tool(tab, "Draw", [(700.0, 200.0), (700.0, 700.0)])
+    :start => use_tool(tab, "Salamander", [(500.0, 200.0)])
+    :spot => use_tool(tab, "Spots", [(500.0, 200.0)])
+    :erase => use_tool(tab, "Erase", [(500.0, 700.0)])
+    :clear => tab.click("Clear the floor")
+    :picture => tab.click("Rosette tart")
+    :undo => tab.click("Undo")
+    :redo => tab.click("Redo")
+  }
+}
+
+fn use_tool(tab: BrowserTab, tool: Str, places: [(F64, F64)]) {
+  tab.click(tool)
+  drag_through(tab, places)
+}
+
+test "whichever way the floor was last changed, the next visit finds it so" {
+  set_time_limit(120s)
+  tab = open_corner()
+  for label in ["Sheaf of wheat", "Undo"] { tab.click(label) }
+  before = report(tab)
+  make(tab, each(Change.all))
+  after = report(tab)
+  expect after != before
+  tab.close()
+  expect report(open_tab("/")) == after
 }
