@@ -1,16 +1,33 @@
 // The sketch that's on the floor, its history, and the show that follows from it.
+import storage
 import extra/undo { History }
 import ./rules/patterns { Pattern }
 import ./rules/show { Show }
 import ./rules/sketch { Sketch }
 import ./rules/weave { weave }
 
-pub var sketch = Pattern.cake.sketch()
+live saved = storage.slot(
+  "sketch",
+  Pattern.cake.sketch(),
+  from_text: Sketch.from_saved,
+  on.outside_change: follow_other_tab(),
+)
+
+pub var sketch: Sketch = @saved.value
 pub var history = History<Sketch>.new(max_steps: 100)
 pub var is_tuned = true
 
 live network = weave(@sketch.strokes)
 pub live planned = Show(@network, @sketch.start, @sketch.spots, @is_tuned)
+
+task save {
+  restart on @sketch
+
+  if @sketch != @saved.value { @saved.set(@sketch) }
+}
+
+// Tabs share one floor. Another tab's change is a step like any other, so Undo takes it back.
+fn follow_other_tab() { change_to(@saved.value) }
 
 pub fn change_to(next: Sketch) {
   if next != @sketch { @history.record(@sketch) }

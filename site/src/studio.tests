@@ -1,5 +1,5 @@
 // What a person has made isn't lost.
-import test_tabs { BrowserTab, css, open_tab }
+import test_tabs { BrowserTab, css, open_blank_tab, open_tab, wait }
 import ./helpers { drag_through, open_corner }
 
 with test_tabs
@@ -54,4 +54,56 @@ test "whichever way the floor was last changed, the next visit finds it so" {
   expect after != before
   tab.close()
   expect report(open_tab("/")) == after
+}
+
+test "two tabs share the floor, and one can get back what the other cleared" {
+  set_time_limit(120s)
+  first = open_corner()
+  corner = report(first)
+  second = open_tab("/")
+  second.click("Clear the floor")
+  wait(1s)
+  expect first.is_visible("The floor is bare. Draw something.")
+  first.click("Undo")
+  wait(1s)
+  expect report(first) == corner and report(second) == corner
+}
+
+test "a line that's under way is added to what another tab has drawn meanwhile" {
+  set_time_limit(120s)
+  first = open_tab("/")
+  first.click("Clear the floor")
+  second = open_tab("/")
+  first.point_at(css("#floor"), 50.0, 50.0)
+  first.pointer_down()
+  first.point_at(css("#floor"), 200.0, 50.0)
+  drag_through(second, [(300.0, 700.0), (700.0, 700.0)])
+  wait(1s)
+  first.pointer_up()
+  wait(1s)
+  for tab in [first, second] {
+    expect report(tab)[0] == "The oven floor, with 2 lines of kindling"
+  }
+}
+
+test "if the browser has no room, the page says so and the drawing goes on" {
+  set_time_limit(120s)
+  tab = open_corner()
+  tab.set_storage_full(true)
+  use_tool(tab, "Draw", [(700.0, 200.0), (700.0, 700.0)])
+  expect tab.has_text(css("body"), "Your changes couldn't be saved on this device.")
+  expect report(tab)[0] == "The oven floor, with 3 lines of kindling"
+  tab.set_storage_full(false)
+  drag_through(tab, [(100.0, 100.0), (100.0, 700.0)])
+  tab.reload()
+  expect report(tab)[0] == "The oven floor, with 4 lines of kindling"
+}
+
+test "a saved sketch that's damaged gives way to the cake, and isn't erased" {
+  set_time_limit(120s)
+  tab = open_blank_tab()
+  tab.store(:local, "sketch", `{"strokes":[`)
+  tab.visit("/")
+  expect tab.is_visible("5 of 5 spots will flare at 5.84 s.")
+  expect tab.stored(:local, "sketch") == `{"strokes":[`
 }

@@ -1,9 +1,12 @@
 // Places on the oven floor. They're whole numbers, so whether two lines cross has an exact answer.
+import json { Json }
+
 pub const floor_width = 1200
 pub const floor_height = 800
 
 // y points down.
 pub data Point { x: Int, y: Int } where 0 <= x <= floor_width and 0 <= y <= floor_height
+pub Point is Json
 
 // The place on the floor that's closest to a position, which may be outside it.
 pub fn Point.nearest(x: F64, y: F64) -> Point {

@@ -1,4 +1,5 @@
 // All that a person has put on the oven floor. Everything else is worked out from it.
+import json { Json }
 import ./point { Point }
 import ./segment { Segment }
 import ./stroke { Stroke }
@@ -6,6 +7,15 @@ import ./stroke { Stroke }
 pub const max_spots = 8
 
 pub data Sketch { strokes: List<Stroke> = [], start: Point? = none, spots: List<Point> = [] }
+pub Sketch is Json
+
+// Saved text may be damaged, so this only takes a sketch that gestures could have made.
+pub fn Sketch.from_saved(text: Str) -> Sketch? {
+  claim if result is some(sketch) { sketch.is_tidy() }
+
+  sketch = try json.try_decode<Sketch>(text)
+  if sketch.is_tidy() { sketch } else { none }
+}
 
 // Every line has some length, the salamander and the spots stand on lines, and there are at most
 // eight spots, each in a place of its own.

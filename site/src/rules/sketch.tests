@@ -1,4 +1,5 @@
 import ./helpers { at, line }
+import ./patterns { Pattern }
 
 fn cross() -> Sketch {
   Sketch {
@@ -17,4 +18,26 @@ test "erasing a line takes away what stood only on that line" {
   expect rest.start is none
   expect rest.spots == [at(100, 100), at(100, 0)]
   expect cross().without_strokes(Set.of([1])).start == at(0, 100)
+}
+
+test "a sketch reads back as it was saved" (pattern: Pattern) {
+  for sketch in [pattern.sketch(), cross(), Sketch {}] {
+    expect Sketch.from_saved(json.encode(sketch)) == sketch
+  }
+}
+
+test "saved text that no gestures could have made is refused" {
+  saved =
+    `{"strokes":[{"thickness":5,"points":[{"x":0,"y":0},{"x":10,"y":0}]}],"spots":[{"x":0,"y":0}]}`
+  expect Sketch.from_saved(saved)
+    == Sketch { strokes: [line([(0, 0), (10, 0)])], spots: [at(0, 0)] }
+  for (good, bad) in [
+    (`"thickness":5`, `"thickness":17`),
+    (`"x":10`, `"x":11`),
+    (`"x":10`, `"x":-1`),
+    (`,{"x":10,"y":0}`, ""),
+    (`"spots":[{"x":0`, `"spots":[{"x":5`),
+  ] {
+    expect Sketch.from_saved(saved.replace(good, bad)) is none
+  }
 }

@@ -1,4 +1,5 @@
 // One line of kindling, as it was drawn.
+import json { Json }
 import ./point { Point, is_blend }
 
 part lemmas/stroke
@@ -15,6 +16,8 @@ pub type Thickness = Int where thinnest <= it <= thickest
 pub type Stroke { pub readonly thickness: Thickness, pub readonly points: List<Point> }
   claim @points.size > 0
   claim every i in 1..@points.size { is_step(@points[i - 1], @points[i]) }
+
+pub Stroke is Json
 
 // The weaver relies on this to look for contacts only nearby.
 pub spec fn is_step(from: Point, to: Point) -> Bool {
