@@ -6,6 +6,28 @@ spots. The page thickens and thins the approaches so that the spots flare togeth
 
 Run it with `stet run --watch`. It's written in Stet, whose pages are experimental.
 
+## Questions for the owner
+
+The spec leaves these open.
+
+1. **Should a keyboard be enough?** It can choose a picture, undo, switch tuning, play and scrub.
+   It can't draw, erase, place the salamander, or mark or remove a spot. A cursor that the arrow
+   keys move would allow all of those.
+2. **Should a thickened line light what it now overlaps?** Junctions go by the drawn thickness, so
+   a line that ends just inside a thickened one's edge stays unlit, though they look joined. The
+   tuner could instead keep lines clear of their neighbors, but might then bring fewer spots into
+   time.
+3. **May a flame pass a spot before it flares?** Where lines overlap, a spot waits for the flame on
+   its own line, which may trail (see the rules). In generated scribbles, about one spot in a
+   hundred waited over 0.25 s, and the longest wait was 0.62 s. Joining every line that touches a
+   spot would end that, but might leave more spots out of time.
+4. **Should a drawing have a limit?** It has none, and each change to its lines works out all the
+   junctions again. In one trial that took 0.2 s for 150 sweeps across the floor, and 0.5 s for 300
+   in a patch 120 wide. For 900 in a patch 250 wide it took over 10 s, and so did opening the page.
+5. **Should labels make room for each other?** Those of spots that are close together overlap, and
+   can hide a number. The panel always lists every spot.
+6. **Should a drag that leaves the floor stop drawing?** It now goes on along the wall.
+
 ## Its rules
 
 - Lines are joined where their drawn edges touch or are within 2 units, on a floor of 1200 by 800.
@@ -17,6 +39,11 @@ Run it with `stet run --watch`. It's written in Stet, whose pages are experiment
   Straw, 0.4 s on Twig, 0.72 s on Branch, and 1.28 s where the tuner has thickened a line all that it
   can. Two Twigs that burn along together are usually about 0.03 s apart.
 - Thickening by the tuner makes no new junctions.
+- The salamander or a spot goes on the line whose drawn edge is closest to the press. The eraser
+  takes the whole of any line that it's swept across, and none that its trail doesn't touch.
+- The floor is saved in the browser after each change, and all of its tabs share that one floor.
+  Undo goes back 100 steps, including another tab's. A reload forgets those steps, and turns tuning
+  back on.
 
 ## What's proved and tested
 
@@ -27,7 +54,7 @@ that the page plays, and stop where that show is painted or put into words.
 
 - **Gestures** (`Gesture.finish`). No gesture leaves a line of no length, more than eight spots, two
   spots in one place, or a spot or the salamander off the lines. Placing those changes no line, and
-  drawing only adds its own.
+  drawing only adds its own. A saved floor is checked against the same rules each time it's read.
 - **The network** (`weave`). Every drawn line is in it whole and once, at its own thickness and in
   its own place, with junctions rounded to whole units. All that's added is a bridge between two
   lines that were found to touch. Deciding whether they touch, and that none of the needed
@@ -37,9 +64,9 @@ that the page plays, and stop where that show is painted or put into words.
   network leads there from the salamander. A flame's time is the length times the thickness. A lit
   stretch burns completely, and no part burns twice. The time "as drawn" is exact too.
 - **Tuning** (`Show.new`, `tune`). It never moves, adds or drops a stretch, and keeps each from 2 to
-  16 units thick. No other thicknesses in that range would have more spots flare together, so the
-  panel is right that no thickness brings a stray spot into time with the rest. With tuning off,
-  every line is as thick as it was drawn.
+  16 units thick. With the same junctions, no other thicknesses in that range would have more spots
+  flare together, so the panel is right that no thickness brings a stray spot into time with the
+  rest. With tuning off, every line is as thick as it was drawn.
 - **The finale** (`Show.new`, `Show.timing`). If the fire reaches any spot, at least one flares at
   the finale. A spot counts as in time just if it does, and otherwise as early or late by the true
   amount, or as unlit.
@@ -52,17 +79,15 @@ only tested.
 - The rules about touching, gaps and trailing, against a slow model on generated drawings, both as
   drawn and after tuning (touching.tests).
 - That the tuner changes lines gently, and which group it picks when two are as large.
-- Which line a press snaps to, what the eraser takes, removing a spot, and that the three pictures
-  keep the gestures' rules and have every spot in time.
-- The page, in Chromium: its buttons, Undo and Redo, the panel's words and the timeline's marks
-  (app.tests), and the embers, sparks and flares, and that a moment looks the same however it's
+- That a press places the salamander or a spot, and on which line. What the eraser takes, removing
+  a spot, and that the three pictures keep the gestures' rules and have every spot in time.
+- The page, in Chromium: its buttons, Undo and Redo, the panel's words, the timeline's marks and
+  the floor's fit in a window (app.tests), and saving, with two tabs or no room (studio.tests).
+- The embers, sparks and flares, the eraser's trail, and that a moment looks the same however it's
   reached (floor.tests). Those tests sample pixels, and don't compare whole pictures. The spots'
   labels on the canvas and the salamander's shape have no tests.
 
-## Limits and parts
+## Parts
 
-A drawing isn't kept after a reload, and drawing needs a pointer or a finger. There's no limit on
-a drawing's size, but a very dense one is slower to draw on and to play.
-
-It uses Stet's look, icons, toasts and undo. It leaves out extra/zoomable, since a drag has to
+It uses Stet's look, icons, storage, toasts and undo. It leaves out extra/zoomable, since a drag has to
 draw, and extra/data_table, since the spots are a short list of sentences.
