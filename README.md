@@ -89,5 +89,5 @@ only tested.
 
 ## Parts
 
-It uses Stet's look, icons, storage, toasts and undo. It leaves out extra/zoomable, since a drag has to
-draw, and extra/data_table, since the spots are a short list of sentences.
+It uses Stet's look, icons, storage, toasts and undo. It leaves out extra/zoomable, since a drag
+has to draw, and extra/data_table, since the spots are a short list of sentences.
