@@ -10,23 +10,11 @@ Run it with `stet run --watch`. It's written in Stet, whose pages are experiment
 
 The spec leaves these open.
 
-1. **Should a keyboard be enough?** It can choose a picture, undo, switch tuning, play and scrub.
-   It can't draw, erase, place the salamander, or mark or remove a spot. A cursor that the arrow
-   keys move would allow all of those.
-2. **Should a thickened line light what it now overlaps?** Junctions go by the drawn thickness, so
-   a line that ends just inside a thickened one's edge stays unlit, though they look joined. The
-   tuner could instead keep lines clear of their neighbors, but might then bring fewer spots into
-   time.
-3. **May a flame pass a spot before it flares?** Where lines overlap, a spot waits for the flame on
-   its own line, which may trail (see the rules). In generated scribbles, about one spot in a
-   hundred waited over 0.25 s, and the longest wait was 0.62 s. Joining every line that touches a
-   spot would end that, but might leave more spots out of time.
-4. **Should a drawing have a limit?** It has none, and each change to its lines works out all the
+1. **Should a drawing have a limit?** It has none, and each change to its lines works out all the
    junctions again. In one trial that took 0.2 s for 150 sweeps across the floor, and 0.5 s for 300
    in a patch 120 wide. For 900 in a patch 250 wide it took over 10 s, and so did opening the page.
-5. **Should labels make room for each other?** Those of spots that are close together overlap, and
+2. **Should labels make room for each other?** Those of spots that are close together overlap, and
    can hide a number. The panel always lists every spot.
-6. **Should a drag that leaves the floor stop drawing?** It now goes on along the wall.
 
 ## Its rules
 
@@ -38,7 +26,14 @@ The spec leaves these open.
   by at most the time that 80 units take to burn, on the thickest line within 40 units: 0.24 s on
   Straw, 0.4 s on Twig, 0.72 s on Branch, and 1.28 s where the tuner has thickened a line all that it
   can. Two Twigs that burn along together are usually about 0.03 s apart.
-- Thickening by the tuner makes no new junctions.
+- A spot waits for the flame on its own line, within that rule on trailing. So where lines overlap,
+  another flame may pass it before it flares.
+- Junctions go by the drawn thickness, so a thickened line doesn't light what it now overlaps.
+  Tuning never changes which lines burn.
+- Drawing, erasing and placing need a pointer. A keyboard can choose a picture, undo, switch tuning,
+  play and scrub.
+- A drag that leaves the floor goes on along the wall, so that overshooting the edge doesn't break
+  the trail.
 - The salamander or a spot goes on the line whose drawn edge is closest to the press. The eraser
   takes the whole of any line that it's swept across, and none that its trail doesn't touch.
 - The floor is saved in the browser after each change, and all of its tabs share that one floor.

@@ -217,6 +217,19 @@ test "Escape drops a line that's being drawn, and a second finger can't take it 
   expect tab.color_at(css("#floor"), 120.0, 200.0).a == 0
 }
 
+test "a drag that leaves the floor goes on along the wall" {
+  set_time_limit(120s)
+  tab = open_tab("/")
+  tab.click("Clear the floor")
+  drag_through(tab, [(300.0, 400.0), (300.0, -40.0), (700.0, -40.0), (700.0, 400.0)])
+  tab.click("Salamander")
+  drag_through(tab, [(300.0, 400.0)])
+  tab.click("Spots")
+  drag_through(tab, [(700.0, 400.0)])
+  expect tab.name_of(css("#floor")) == "The oven floor, with 1 line of kindling"
+  expect summary(tab) == "1 of 1 spot will flare at 6.00 s."
+}
+
 // How tall the floor is, together with the play button and the timeline below it.
 fn stage_height(tab: BrowserTab) -> F64 {
   controls = tab.bounding_box(css(".transport"))
