@@ -1,5 +1,5 @@
 import test_tabs { BrowserTab, css, open_tab, wait }
-import ./helpers { drag_through, open_corner, scale }
+import ./helpers { drag_through, open_corner, open_with, scale }
 
 with test_tabs
 
@@ -219,13 +219,8 @@ test "Escape drops a line that's being drawn, and a second finger can't take it 
 
 test "a drag that leaves the floor goes on along the wall" {
   set_time_limit(120s)
-  tab = open_tab("/")
-  tab.click("Clear the floor")
-  drag_through(tab, [(300.0, 400.0), (300.0, -40.0), (700.0, -40.0), (700.0, 400.0)])
-  tab.click("Salamander")
-  drag_through(tab, [(300.0, 400.0)])
-  tab.click("Spots")
-  drag_through(tab, [(700.0, 400.0)])
+  arch: List<(F64, F64)> = [(300.0, 400.0), (300.0, -40.0), (700.0, -40.0), (700.0, 400.0)]
+  tab = open_with([arch], (300.0, 400.0), [(700.0, 400.0)])
   expect tab.name_of(css("#floor")) == "The oven floor, with 1 line of kindling"
   expect summary(tab) == "1 of 1 spot will flare at 6.00 s."
 }

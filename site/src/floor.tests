@@ -1,6 +1,6 @@
 // What the canvas shows at each moment. It's clear wherever nothing is painted.
 import test_tabs { BrowserTab, TestColor, css, open_tab, wait }
-import ./helpers { drag_through, open_corner, scale }
+import ./helpers { drag_through, is_like, open_corner, open_tee, open_with, scale }
 
 with test_tabs
 
@@ -104,6 +104,31 @@ test "rewinding shows just what the page opened with" {
   expect row(tab, 530, 300, 940, 10) != first
   tab.click("Rewind")
   expect row(tab, 530, 300, 940, 10) == first
+}
+
+fn is_skin(tab: BrowserTab, x: Int, y: Int) -> Bool {
+  is_like(row(tab, y, x, x, 1)[0], TestColor { r: 0xf0, g: 0x55, b: 0x2a, a: 255 })
+}
+
+// Its snout is just behind the place, to each side, and none of it is ahead. `facing` is 1 for
+// right.
+fn has_nose_at(tab: BrowserTab, x: Int, y: Int, facing: Int) -> Bool {
+  [-3, 3].all(
+    side => is_skin(tab, x - 6 * facing, y + side)
+      and not is_skin(tab, x + 2 * facing, y + 2 * side)
+  ) and not is_skin(tab, x + 6 * facing, y)
+}
+
+test "the salamander's nose is where the fire starts" {
+  set_time_limit(120s)
+  expect has_nose_at(open_tee(), 600, 100, 1)
+}
+
+test "that's so too where it turns its tail away from a wall" {
+  set_time_limit(120s)
+  (x, y, facing) = each((100, 400, -1), (600, 780, 1), (100, 780, -1))
+  start = (F64(x), F64(y))
+  expect has_nose_at(open_with([[start, (900.0, 600.0)]], start, []), x, y, facing)
 }
 
 // Takes the eraser along the floor's middle, and doesn't let go.

@@ -1,6 +1,11 @@
-import test_tabs { BrowserTab, css, open_tab }
+import test_tabs { BrowserTab, TestColor, css, open_tab }
 
 pub fn scale(tab: BrowserTab) -> F64 { tab.bounding_box(css("#floor")).width / 1200.0 }
+
+// Where marks of one color overlap, the canvas may round it by a little.
+pub fn is_like(a: TestColor, b: TestColor) -> Bool {
+  [a.r - b.r, a.g - b.g, a.b - b.b, a.a - b.a].all(difference => difference.abs() <= 2)
+}
 
 pub fn drag_through(tab: BrowserTab, places: [(F64, F64)]) {
   for i, place in places {
@@ -13,13 +18,30 @@ pub fn drag_through(tab: BrowserTab, places: [(F64, F64)]) {
 
 // Arms of 100 and 400 leave the salamander, and a third line touches neither. Each has a spot.
 pub fn open_corner() -> BrowserTab {
+  open_with(
+    [[(300.0, 300.0), (300.0, 200.0), (700.0, 200.0)], [(300.0, 700.0), (700.0, 700.0)]],
+    (300.0, 200.0),
+    [(300.0, 300.0), (700.0, 200.0), (700.0, 700.0)],
+  )
+}
+
+// Lays Twigs on a bare floor, puts the salamander on one, and marks the spots in order.
+pub fn open_with(lines: [List<(F64, F64)>], start: (F64, F64), spots: [(F64, F64)]) -> BrowserTab {
   tab = open_tab("/")
   tab.click("Clear the floor")
-  drag_through(tab, [(300.0, 300.0), (300.0, 200.0), (700.0, 200.0)])
-  drag_through(tab, [(300.0, 700.0), (700.0, 700.0)])
+  for corners in lines { drag_through(tab, corners) }
   tab.click("Salamander")
-  drag_through(tab, [(300.0, 200.0)])
+  drag_through(tab, [start])
   tab.click("Spots")
-  for place in [(300.0, 300.0), (700.0, 200.0), (700.0, 700.0)] { drag_through(tab, [place]) }
+  for place in spots { drag_through(tab, [place]) }
   tab
+}
+
+// A T and an island. Two spots are in time, and the others are late, early and unlit.
+pub fn open_tee() -> BrowserTab {
+  open_with(
+    [[(540.0, 100.0), (660.0, 100.0)], [(600.0, 100.0), (600.0, 700.0)], [(900.0, 700.0), (1000.0, 700.0)]],
+    (600.0, 100.0),
+    [(540.0, 100.0), (660.0, 100.0), (600.0, 700.0), (600.0, 100.0), (1000.0, 700.0)],
+  )
 }
