@@ -1,6 +1,7 @@
 // The canvas.
 import browser
 import ./hand
+import ./labels { labels_for, pixel_for }
 import ./paint/brush { Vector, disc, ring, streak }
 import ./paint/lines { kindling_color }
 import ./paint/scene { paint_scene }
@@ -11,6 +12,9 @@ import ./studio
 
 // How wide the canvas is on the page, in pixels.
 var shown_width = 0
+
+live pixel = pixel_for(@shown_width)
+live labels = labels_for(studio.planned, @pixel)
 
 task repaint {
   restart on @shown_width, studio.planned, studio.sketch, playback.tick, hand.held
@@ -29,13 +33,7 @@ fn paint(canvas: HTMLCanvasElement) {
   pen = canvas.get_context("2d") else return
   pen.reset_transform()
   pen.scale(F64(width) / F64(floor_width), F64(height) / F64(floor_height))
-  paint_scene(
-    pen,
-    studio.planned,
-    studio.sketch.start,
-    playback.tick,
-    F64(floor_width) / F64(@shown_width),
-  )
+  paint_scene(pen, studio.planned, studio.sketch.start, @labels, playback.tick, @pixel)
   paint_gesture(pen)
 }
 

@@ -1,0 +1,34 @@
+// Paints the spots' rings and labels. `pixel` is one of a label's pixels, in the floor's units.
+import browser
+import ../labels { Label }
+import ../rules/show { Flare, Show }
+import ./brush { Vector, disc, ring, streak }
+
+const ink = "#1c0d08"
+
+fn color_of(show: Show, flare: Flare) -> Str {
+  if show.timing(flare) == :in_time { "#ffe2a0" } else { "#8fd0ff" }
+}
+
+pub fn paint_rings(pen: CanvasRenderingContext2D, show: Show, pixel: F64) {
+  for flare in show.flares {
+    ring(pen, Vector.of(flare.place), 8.0 * pixel, 1.5 * pixel, color_of(show, flare))
+    disc(pen, Vector.of(flare.place), 3.0 * pixel, color_of(show, flare))
+  }
+}
+
+pub fn paint_labels(pen: CanvasRenderingContext2D, show: Show, labels: [Label], pixel: F64) {
+  for i, label in labels {
+    paint_label(pen, label, color_of(show, show.flares[i]), pixel)
+  }
+}
+
+fn paint_label(pen: CanvasRenderingContext2D, label: Label, color: Str, pixel: F64) {
+  center = label.pill.center * pixel
+  half = Vector { x: label.pill.half * pixel, y: 0.0 }
+  streak(pen, [center - half, center + half], 2.0 * label.pill.radius * pixel, color)
+  pen.font = "700 {12.0 * pixel}px system-ui, sans-serif"
+  pen.text_align = :center
+  pen.fill_style = ink
+  pen.fill_text(label.text, center.x, center.y + 4.3 * pixel)
+}

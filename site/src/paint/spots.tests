@@ -1,0 +1,84 @@
+// Reads the labels back from the canvas.
+import math { tau }
+import test_tabs { BrowserTab, TestColor, css }
+import ../helpers { is_like, open_tee }
+import ../labels { Pill, labels_for, pixel_for }
+import ../rules/patterns { Pattern }
+import ../rules/sketch { Sketch }
+import ../rules/weave { weave }
+
+with test_tabs
+
+const gold = TestColor { r: 0xff, g: 0xe2, b: 0xa0, a: 255 }
+const blue = TestColor { r: 0x8f, g: 0xd0, b: 0xff, a: 255 }
+
+fn floor_pixels(tab: BrowserTab) -> Int {
+  tab.bounding_box(css("#floor")).width.round().to_int_clamped()
+}
+
+// The labels that the tab's floor should have.
+fn labels_in(tab: BrowserTab) -> List<Label> {
+  sketch = Sketch.from_saved(tab.stored(:local, "sketch") else "") else Pattern.cake.sketch()
+  show =
+    Show(weave(sketch.strokes), sketch.start, sketch.spots, tab.is_checked("Tune the thickness"))
+  labels_for(show, pixel_for(floor_pixels(tab)))
+}
+
+// The places are in the labels' pixels.
+fn colors_at(tab: BrowserTab, places: [Vector]) -> List<TestColor> {
+  width = floor_pixels(tab)
+  zoom = pixel_for(width) * F64(width) / 1200.0
+  places.map(place => tab.color_at(css("#floor"), place.x * zoom, place.y * zoom))
+}
+
+// Places all round a pill, this far from its middle line.
+fn outline(pill: Pill, radius: F64) -> List<Vector> {
+  List.filled_by(8, i => {
+    way = Vector.at_angle((F64(i) + 0.5) * tau / 8.0)
+    pill.center
+      + way * radius
+      + Vector { x: if way.x < 0.0 { -pill.half } else { pill.half }, y: 0.0 }
+  })
+}
+
+fn is_ink(color: TestColor) -> Bool { color.a == 255 and color.g < 140 }
+
+// Whether there's ink at each pixel across the label, this far below its middle.
+fn ink_across(tab: BrowserTab, pill: Pill, below: F64) -> List<Bool> {
+  reach = pill.half + 5.0
+  places = List.filled_by(
+    (2.0 * reach).to_int_clamped(0, 100),
+    i => pill.center + Vector { x: F64(i) - reach, y: below },
+  )
+  colors_at(tab, places).map(is_ink)
+}
+
+// It has writing on it, its rim is all of its color, and that color ends there.
+fn is_whole(tab: BrowserTab, label: Label) -> Bool {
+  color = if label.text.size == 1 { gold } else { blue }
+  colors_at(tab, outline(label.pill, 7.5)).all(it => is_like(it, color))
+    and colors_at(tab, outline(label.pill, 11.0)).count(it => is_like(it, color)) == 0
+    and ink_across(tab, label.pill, 0.0).has(true)
+}
+
+test "each label has the number and the verdict that the panel gives its spot" {
+  set_time_limit(120s)
+  tab = open_tee()
+  expect tab.texts(css(".summary, .spots li")) == [
+    "2 of 5 spots will flare at 0.30 s.",
+    "In time (0.30 s as drawn)",
+    "In time (0.30 s as drawn)",
+    "2.70 s late. No thickness brings it into time with the rest.",
+    "0.30 s early. No thickness brings it into time with the rest.",
+    "Unlit. No line joins it to the salamander.",
+  ]
+  labels = labels_in(tab)
+  expect labels.map(label => label.text) == ["1", "2", "3 late", "4 early", "5 unlit"]
+  for label in labels { expect is_whole(tab, label) }
+
+  // That's what was written too: only "early" hangs below the line, and a 1 isn't hollow like a 0.
+  expect labels.map(label => ink_across(tab, label.pill, 5.8).has(true))
+    == [false, false, false, true, false]
+  ink = ink_across(tab, labels[0].pill, 0.0)
+  expect (ink.find(true) is some(first)) and not ink[first..first + ink.count(it => it)].has(false)
+}
