@@ -1,7 +1,7 @@
 // Reads the labels back from the canvas.
 import math { tau }
-import test_tabs { BrowserTab, TestColor, css }
-import ../helpers { is_like, open_tee }
+import test_tabs { BrowserTab, TestColor, css, open_tab }
+import ../helpers { is_like, open_tee, open_with }
 import ../labels { Pill, labels_for, pixel_for }
 import ../rules/patterns { Pattern }
 import ../rules/sketch { Sketch }
@@ -81,4 +81,48 @@ test "each label has the number and the verdict that the panel gives its spot" {
     == [false, false, false, true, false]
   ink = ink_across(tab, labels[0].pill, 0.0)
   expect (ink.find(true) is some(first)) and not ink[first..first + ink.count(it => it)].has(false)
+}
+
+// Four spots along one line, which flare at 2.5, 2.75, 3 and 3.3 s.
+fn open_row() -> BrowserTab {
+  spots = [600.0, 650.0, 700.0, 760.0].map(x => (x, 400.0))
+  open_with([[(100.0, 400.0), (1100.0, 400.0)]], (100.0, 400.0), spots)
+}
+
+fn readable(tab: BrowserTab) -> List<Text> {
+  labels_in(tab).filter(label => is_whole(tab, label)).map(label => label.text)
+}
+
+test "the labels of four spots along one line are each whole" {
+  set_time_limit(120s)
+  tab = open_row()
+  expect tab.texts(css(".summary")) == ["1 of 4 spots will flare at 3.30 s."]
+  expect tab.texts(css(".spots .astray")).map(it => it.first_bytes(12))
+    == ["0.80 s early", "0.55 s early", "0.30 s early"]
+  expect readable(tab) == ["1 early", "2 early", "3 early", "4"]
+}
+
+test "on a phone, the labels of the cake's candles are each whole" {
+  set_time_limit(120s)
+  tab = open_tab("/")
+  tab.resize(390, 800)
+  tab.click("Birthday cake")
+  tab.click("Tune the thickness")
+  expect readable(tab) == ["1 early", "2 early", "3 early", "4 early", "5"]
+}
+
+// Eight spots close together in the top left corner, on a phone.
+fn open_crowd() -> BrowserTab {
+  spots = List.filled_by(8, i => (20.0 + 40.0 * F64(i), 20.0))
+  tab = open_with([[(20.0, 20.0), (400.0, 20.0)]], (400.0, 20.0), spots)
+  tab.resize(390, 800)
+  tab
+}
+
+test "on a phone, the labels of eight close spots in a corner are each whole" {
+  set_time_limit(120s)
+  tab = open_crowd()
+  expect tab.texts(css(".summary")) == ["1 of 8 spots will flare at 1.90 s."]
+  expect readable(tab)
+    == ["1", "2 early", "3 early", "4 early", "5 early", "6 early", "7 early", "8 early"]
 }
