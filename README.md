@@ -13,8 +13,6 @@ The spec leaves these open.
 1. **Should a drawing have a limit?** It has none, and each change to its lines works out all the
    junctions again. In one trial that took 0.2 s for 150 sweeps across the floor, and 0.5 s for 300
    in a patch 120 wide. For 900 in a patch 250 wide it took over 10 s, and so did opening the page.
-2. **Should labels make room for each other?** Those of spots that are close together overlap, and
-   can hide a number. The panel always lists every spot.
 
 ## Its rules
 
@@ -36,6 +34,11 @@ The spec leaves these open.
   the trail.
 - The salamander or a spot goes on the line whose drawn edge is closest to the press. The eraser
   takes the whole of any line that it's swept across, and none that its trail doesn't touch.
+- A spot's label has the number and the verdict that the panel gives it. It lies whole on the floor,
+  and covers no other label and no ring. It goes above its spot, or below at the top wall, and only
+  moves if a ring, another label or another's pointer is there. It then stays near, and a dashed
+  white pointer ties it to its ring. In a tight crowd, a pointer may cross another, or a ring, or
+  pass behind a label. Labels don't shift while the show plays.
 - The floor is saved in the browser after each change, and all of its tabs share that one floor.
   Undo goes back 100 steps, including another tab's. A reload forgets those steps, and turns tuning
   back on.

@@ -40,7 +40,11 @@ pub fn open_with(lines: [List<(F64, F64)>], start: (F64, F64), spots: [(F64, F64
 // A T and an island. Two spots are in time, and the others are late, early and unlit.
 pub fn open_tee() -> BrowserTab {
   open_with(
-    [[(540.0, 100.0), (660.0, 100.0)], [(600.0, 100.0), (600.0, 700.0)], [(900.0, 700.0), (1000.0, 700.0)]],
+    [
+      [(540.0, 100.0), (660.0, 100.0)],
+      [(600.0, 100.0), (600.0, 700.0)],
+      [(900.0, 700.0), (1000.0, 700.0)],
+    ],
     (600.0, 100.0),
     [(540.0, 100.0), (660.0, 100.0), (600.0, 700.0), (600.0, 100.0), (1000.0, 700.0)],
   )

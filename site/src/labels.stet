@@ -1,7 +1,8 @@
 // What each spot's label says, and where it goes. Sizes here are in the labels' own pixels, each of
 // which is `pixel` of the floor's units.
+import math { pi, tau }
 import ./paint/brush { Vector }
-import ./rules/point { floor_width }
+import ./rules/point { floor_height, floor_width }
 import ./rules/show { Show, Timing }
 
 // Labels keep their size on the page, so that they can be read on a phone, until it's very narrow.
@@ -10,7 +11,56 @@ pub fn pixel_for(shown_width: Int) -> F64 { min(F64(floor_width) / F64(shown_wid
 // All that's within `radius` of a level line, which runs for `half` to each side of the center.
 pub data Pill { center: Vector, half: F64, radius: F64 }
 
-pub data Label { text: Text, pill: Pill }
+// It's negative if they overlap.
+fn Pill.gap_to(self, other: Pill) -> F64 {
+  across = max((@center.x - other.center.x).abs() - (@half + other.half), 0.0)
+  down = (@center.y - other.center.y).abs()
+  (across * across + down * down).sqrt() - (@radius + other.radius)
+}
+
+fn Pill.gap_to_walls(self, floor: Vector) -> F64 {
+  min(min(@center.x, floor.x - @center.x) - @half, min(@center.y, floor.y - @center.y)) - @radius
+}
+
+// `reach` is how far the label is from its spot if it has had to move, and 0 if it's at home.
+pub data Label { text: Text, spot: Vector, pill: Pill, reach: Int = 0 }
+
+// A spot's ring is this big, to its outer edge.
+const ring_radius = 8.75
+
+fn Label.ring(self) -> Pill { Pill { center: @spot, half: 0.0, radius: ring_radius } }
+
+pub data Pointer { from: Vector, to: Vector }
+
+// A label that has moved is tied to its spot, from the ring to the closest part of the label.
+pub fn Label.pointer(self) -> Pointer? {
+  if @reach == 0 { return none }
+  Pill { center, half, .. } = @pill
+  to = Vector { x: @spot.x.clamp(center.x - half, center.x + half), y: center.y }
+  way = to - @spot
+  Pointer { from: @spot + way * (ring_radius / way.x.hypot(way.y)), to }
+}
+
+// It comes closest either beside an end of the pill, or as near as it gets to the pill's level.
+fn Pointer.meets(self, pill: Pill) -> Bool {
+  (way, offset) = (@to - @from, pill.center - @from)
+  square = way.x * way.x + way.y * way.y
+  shares = [
+    ((offset.x - pill.half) * way.x + offset.y * way.y) / square,
+    ((offset.x + pill.half) * way.x + offset.y * way.y) / square,
+    if way.y == 0.0 { 0.0 } else { offset.y / way.y },
+  ]
+  shares.any(share => {
+    pill.gap_to(Pill { center: @from + way * share.clamp(0.0, 1.0), half: 0.0, radius: 1.5 }) < 0.0
+  })
+}
+
+// Whether the other's two ends are on different sides of this one.
+fn Pointer.parts(self, other: Pointer) -> Bool { @side_of(other.from) * @side_of(other.to) < 0.0 }
+
+fn Pointer.side_of(self, place: Vector) -> F64 {
+  (@to.x - @from.x) * (place.y - @from.y) - (@to.y - @from.y) * (place.x - @from.x)
+}
 
 table warning_for(timing: Timing) -> Str {
   :in_time   => ""
@@ -19,22 +69,120 @@ table warning_for(timing: Timing) -> Str {
   :unreached => " unlit"
 }
 
+// It doesn't depend on the moment, so labels don't shift while the show plays.
 pub fn labels_for(show: Show, pixel: F64) -> List<Label> {
-  List.filled_by(show.flares.size, i => {
+  floor = Vector { x: F64(floor_width), y: F64(floor_height) } / pixel
+  homes = List.filled_by(show.flares.size, i => {
     text = "{i + 1}{warning_for(show.timing(show.flares[i]))}"
-    spot = Vector.of(show.flares[i].place) / pixel
-    Label { text, pill: home_of(text, spot, F64(floor_width) / pixel) }
+    at_home(text, Vector.of(show.flares[i].place) / pixel, floor)
   })
+
+  // Much depends on which label chooses first, so each has a try at that.
+  tries = List.filled_by(homes.size, first => arrange(homes, first, floor))
+  tries.min_by(total_cost) else []
 }
 
-// A label goes above its spot, unless that would put it off the floor.
-fn home_of(text: Str, spot: Vector, width: F64) -> Pill {
+// A label's home is above its spot, unless that would put it off the floor.
+fn at_home(text: Str, spot: Vector, floor: Vector) -> Label {
   half = F64(text.size - 1) * 3.2 + 0.05
   margin = half + 12.0
   center = Vector {
-    x: spot.x.clamp(margin, width - margin),
+    x: spot.x.clamp(margin, floor.x - margin),
     y: spot.y + if spot.y < 36.0 { 23.0 } else { -23.0 },
   }
 
-  Pill { center, half, radius: 9.5 }
+  Label { text, spot, pill: Pill { center, half, radius: 9.5 } }
+}
+
+// The labels that have no room at home wait inside their rings, and take turns to find a place.
+// After one round they all have one, and each later move lowers their cost, so the rounds end.
+fn arrange(homes: [Label], first: Size, floor: Vector) -> List<Label> {
+  var labels = List.filled_by(homes.size, i => {
+    if can_stay(homes, i, floor) { homes[i] } else { Label { ..homes[i], pill: homes[i].ring() } }
+  })
+
+  var is_settled = false
+  while not is_settled {
+    is_settled = true
+    for turn in 0..homes.size {
+      i = (first + turn) % homes.size
+      if can_stay(homes, i, floor) { continue }
+      others = all_but(labels, i)
+      best = best_place(homes[i], others, floor)
+      if not labels[i].has_room(others, floor) or best.cost(others) < labels[i].cost(others) {
+        labels[i] = best
+        is_settled = false
+      }
+    }
+  }
+
+  labels
+}
+
+fn can_stay(homes: [Label], i: Int, floor: Vector) -> Bool {
+  homes[i].has_room(all_but(homes, i), floor)
+}
+
+fn all_but(labels: [Label], i: Int) -> List<Label> { labels[..i] + labels[i + 1..] }
+
+fn Label.has_room(self, others: [Label], floor: Vector, gap: F64 = 0.0) -> Bool {
+  @pill.gap_to_walls(floor) >= gap
+    and @pill.gap_to(@ring()) >= gap
+    and others.all(other => @pill.gap_to(other.pill) >= gap and @pill.gap_to(other.ring()) >= gap)
+}
+
+// A pointer that runs into a label, a ring or another pointer is hard to follow, so a label would
+// go this much farther to avoid that.
+const label_cost = 150
+const ring_cost = 90
+const crossing_cost = 60
+
+fn Label.cost(self, others: [Label]) -> Int {
+  mine = @pointer()
+  var cost = @reach
+  for other in others {
+    theirs = other.pointer()
+    if mine?.meets(other.pill) == true { cost += label_cost }
+    if theirs?.meets(@pill) == true { cost += label_cost }
+    if mine?.meets(other.ring()) == true { cost += ring_cost }
+    if mine is some(a) and theirs is some(b) and a.parts(b) and b.parts(a) { cost += crossing_cost }
+  }
+
+  cost
+}
+
+fn total_cost(labels: [Label]) -> Int {
+  List.filled_by(labels.size, i => labels[i].cost(all_but(labels, i))).sum()
+}
+
+// A label that has moved keeps this clear of the rest, and leaves this much of its pointer to see.
+const elbow_room = 3.0
+const shortest_pointer = 11.0
+
+// It only goes farther than this if there's no room closer.
+const near_reach = 132
+
+// Seven labels and eight rings can't fill all that's this close to a spot, even in a corner.
+const farthest_reach = 360
+
+// Tries its home, and then circles round the spot, until those are too far off to be any better.
+fn best_place(home: Label, others: [Label], floor: Vector) -> Label {
+  var best: Label? = if home.has_room(others, floor) { home } else { none }
+  var least = home.cost(others)
+  for reach in 30..=farthest_reach by 6 {
+    if best is not none and (reach >= least or reach > near_reach) { break }
+    for step in 0..reach {
+      center = home.spot + Vector.at_angle(pi / 2.0 + tau * F64(step) / F64(reach)) * F64(reach)
+      moved = Label { ..home, pill: Pill { ..home.pill, center }, reach }
+      if moved.pill.gap_to(home.ring()) < shortest_pointer { continue }
+      if not moved.has_room(others, floor, gap: elbow_room) { continue }
+      cost = moved.cost(others)
+      if best is none or cost < least {
+        best = moved
+        least = cost
+      }
+    }
+  }
+
+  best else panic("there's always room somewhere")
 }

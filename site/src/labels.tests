@@ -102,3 +102,84 @@ test "a label keeps its size, and its usual place if it has room there" (
     }
   }
 }
+
+fn Shape.gap_to_place(self, place: Vector, pixel: F64) -> F64 {
+  @gap_to(place.x * pixel, place.y * pixel)
+}
+
+test "a label has a pointer just if it has moved, which leads from its own ring to it, close by" (
+  seed: u64,
+  shown_width: ShownWidth,
+) {
+  show = crowd(seed)
+  pixel = pixel_for(shown_width)
+  for i, label in labels_for(show, pixel) {
+    place = show.flares[i].place
+    (shape, ring) = (shape_of(label.pill, pixel), ring_around(place, pixel))
+    expect (label.pointer() is none) == is_same(shape, usual_shape(place, label.text.size, pixel))
+    pointer = label.pointer() else continue
+    expect ring.gap_to_place(pointer.from, pixel).abs() < hair
+    expect shape.gap_to_place(pointer.to, pixel) < 0.0
+    expect 10.0 * pixel < gap_between(shape, ring) < 150.0 * pixel
+  }
+}
+
+// How close a pointer comes to a shape, to within a label's pixel.
+fn Shape.gap_to_pointer(self, pointer: Pointer, pixel: F64) -> F64 {
+  places = List.filled_by(201, i => pointer.from + (pointer.to - pointer.from) * (F64(i) / 200.0))
+  places.map(place => @gap_to_place(place, pixel)).min() else panic("there are places")
+}
+
+test "a label only moves if a ring, a label or a pointer is in its usual place" (
+  seed: u64,
+  shown_width: ShownWidth,
+) {
+  show = crowd(seed)
+  pixel = pixel_for(shown_width)
+  labels = labels_for(show, pixel)
+  for i, label in labels {
+    if label.pointer() is none { continue }
+    usual = usual_shape(show.flares[i].place, label.text.size, pixel)
+    others = labels[..i] + labels[i + 1..]
+    expect show.flares.any(flare => gap_between(usual, ring_around(flare.place, pixel)) < hair)
+      or others.any(other => gap_between(usual, shape_of(other.pill, pixel)) < hair)
+      or others
+        .filter_map(other => other.pointer())
+        .any(it => usual.gap_to_pointer(it, pixel) < 2.0 * pixel)
+  }
+}
+
+// The first spot is in time, and the rest are early.
+fn show_of(places: [(Int, Int)]) -> Show {
+  flares = List.filled_by(places.size, i => Flare {
+    place: Point { x: places[i].0, y: places[i].1 },
+    tick: 9 - i,
+    drawn_tick: none,
+  })
+
+  Show { fuses: [], flares, finale: 9 }
+}
+
+test "where one label is in the way of two others, only that one moves" {
+  labels = labels_for(show_of([(760, 400), (600, 400), (650, 400), (700, 400)]), pixel_for(864))
+  expect labels.map(label => label.pointer() is not none) == [false, false, true, false]
+}
+
+test "on a phone, no pointer of eight close spots runs into another's label or ring" {
+  (show, pixel) = (show_of(List.filled_by(8, i => (20 + 40 * i, 20))), pixel_for(366))
+  labels = labels_for(show, pixel)
+  shapes = labels.map(label => shape_of(label.pill, pixel))
+  rings = show.flares.map(flare => ring_around(flare.place, pixel))
+  expect labels.any(label => label.pointer() is not none)
+  for i, label in labels {
+    pointer = label.pointer() else continue
+    for other in shapes[..i] + shapes[i + 1..] + rings[..i] + rings[i + 1..] {
+      expect other.gap_to_pointer(pointer, pixel) > 0.0
+    }
+  }
+}
+
+test "there's room for eight spots that are almost in one place, in any corner" {
+  (x, y) = (each(0, 1193), each(0, 800))
+  expect labels_for(show_of(List.filled_by(8, i => (x + i, y))), pixel_for(200)).size == 8
+}

@@ -1,6 +1,6 @@
 // Paints the spots' rings and labels. `pixel` is one of a label's pixels, in the floor's units.
 import browser
-import ../labels { Label }
+import ../labels { Label, Pointer }
 import ../rules/show { Flare, Show }
 import ./brush { Vector, disc, ring, streak }
 
@@ -18,9 +18,21 @@ pub fn paint_rings(pen: CanvasRenderingContext2D, show: Show, pixel: F64) {
 }
 
 pub fn paint_labels(pen: CanvasRenderingContext2D, show: Show, labels: [Label], pixel: F64) {
+  for pointer in labels.filter_map(label => label.pointer()) { paint_pointer(pen, pointer, pixel) }
   for i, label in labels {
     paint_label(pen, label, color_of(show, show.flares[i]), pixel)
   }
+}
+
+// No kindling is dashed or white. The ink between the dashes shows it where it crosses a line.
+fn paint_pointer(pen: CanvasRenderingContext2D, pointer: Pointer, pixel: F64) {
+  path = [pointer.from * pixel, pointer.to * pixel]
+  pen.save()
+  pen.line_cap = :butt
+  streak(pen, path, 1.3 * pixel, ink)
+  pen.set_line_dash([2.5 * pixel, 2.0 * pixel])
+  streak(pen, path, 1.3 * pixel, "white")
+  pen.restore()
 }
 
 fn paint_label(pen: CanvasRenderingContext2D, label: Label, color: Str, pixel: F64) {

@@ -126,3 +126,25 @@ test "on a phone, the labels of eight close spots in a corner are each whole" {
   expect readable(tab)
     == ["1", "2 early", "3 early", "4 early", "5 early", "6 early", "7 early", "8 early"]
 }
+
+// The colors along the part of a label's pointer that's out in the open, and this far to its side.
+fn along_pointer(tab: BrowserTab, label: Label, aside: F64 = 0.0) -> List<TestColor> {
+  pointer = label.pointer() else panic("the label hasn't moved")
+  way = pointer.to - pointer.from
+  ahead = way / way.x.hypot(way.y)
+  start = pointer.from + Vector { x: ahead.y, y: -ahead.x } * aside
+  colors_at(tab, List.filled_by(10, i => start + ahead * F64(i + 1)))
+}
+
+fn is_dash(color: TestColor) -> Bool { color.a > 128 and min(color.r, color.b) > 160 }
+
+test "a label that has moved is tied to its spot by thin dashes" {
+  set_time_limit(120s)
+  tab = open_row()
+  second = labels_in(tab)[1]
+  expect along_pointer(tab, second).any(is_dash)
+  expect along_pointer(tab, second).any(color => color.a > 128 and color.r < 100)
+  for aside in [-2.0, 2.0] {
+    expect along_pointer(tab, second, aside: aside).all(color => color.a < 64)
+  }
+}
