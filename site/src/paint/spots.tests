@@ -148,3 +148,27 @@ test "a label that has moved is tied to its spot by thin dashes" {
     expect along_pointer(tab, second, aside: aside).all(color => color.a < 64)
   }
 }
+
+// A label is solid all round, and a flare's rays have gaps between them.
+fn is_left_out(tab: BrowserTab, label: Label) -> Bool {
+  colors_at(tab, outline(label.pill, 7.5)).any(color => color.a < 255)
+    and not ink_across(tab, label.pill, 0.0).has(true)
+}
+
+test "the cake's labels are left out while its candles flare" {
+  set_time_limit(120s)
+  tab = open_tab("/")
+  tab.type("Time", "600")
+  expect labels_in(tab).map(label => is_left_out(tab, label)) == List.filled(5, true)
+}
+
+test "one spot's flare leaves its neighbors' labels as they were, and its own comes back" {
+  set_time_limit(120s)
+  tab = open_row()
+  tab.type("Time", "260")
+  expect readable(tab) == ["2 early", "3 early", "4"]
+  expect is_left_out(tab, labels_in(tab)[0])
+  tab.press_in("Time", "end")
+  expect tab.is_visible("Light again")
+  expect readable(tab) == ["1 early", "2 early", "3 early", "4"]
+}
