@@ -1,7 +1,7 @@
 // Reads the labels back from the canvas.
 import math { tau }
 import test_tabs { BrowserTab, TestColor, css, open_tab }
-import ../helpers { is_like, open_tee, open_with }
+import ../helpers { is_like, open_tee, open_with, scale }
 import ../labels { Pill, labels_for, pixel_for }
 import ../rules/patterns { Pattern }
 import ../rules/sketch { Sketch }
@@ -170,5 +170,41 @@ test "one spot's flare leaves its neighbors' labels as they were, and its own co
   expect is_left_out(tab, labels_in(tab)[0])
   tab.press_in("Time", "end")
   expect tab.is_visible("Light again")
+  expect readable(tab) == ["1 early", "2 early", "3 early", "4"]
+}
+
+test "all through the show, a label is whole and in its place, or left out for its own flare" {
+  set_time_limit(120s)
+  tab = open_row()
+  labels = labels_in(tab)
+
+  // In hundredths of a second. Each flare lasts 240 of them.
+  flares = [250, 275, 300, 330]
+  for notch in flares.flat_map(lit => [0, 1, 120, 239, 240].map(age => lit + age)) {
+    tab.type("Time", "{notch}")
+    for i, label in labels {
+      is_flaring = flares[i] < notch < flares[i] + 240
+      expect if is_flaring { is_left_out(tab, label) } else { is_whole(tab, label) }
+    }
+  }
+}
+
+test "a pointer is left out along with its label" {
+  set_time_limit(120s)
+  tab = open_row()
+  second = labels_in(tab)[1]
+  tab.type("Time", "514")
+  expect not along_pointer(tab, second).any(is_dash)
+  tab.type("Time", "515")
+  expect along_pointer(tab, second).any(is_dash)
+}
+
+test "a line or a sweep that's under way doesn't hide a label" {
+  set_time_limit(120s)
+  tab = open_row()
+  tab.click(each("Branch", "Erase"))
+  tab.point_at(css("#floor"), 500.0 * scale(tab), 368.0 * scale(tab))
+  tab.pointer_down()
+  tab.point_at(css("#floor"), 900.0 * scale(tab), 368.0 * scale(tab))
   expect readable(tab) == ["1 early", "2 early", "3 early", "4"]
 }
