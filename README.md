@@ -39,6 +39,8 @@ The spec leaves these open.
   moves if a ring, another label or another's pointer is there. It then stays near, and a dashed
   white pointer ties it to its ring. In a tight crowd, a pointer may cross another, or a ring, or
   pass behind a label. Labels don't shift while the show plays.
+- A label is left out, with its pointer, for the 2.4 s that its own spot flares. Nothing else hides
+  it.
 - The floor is saved in the browser after each change, and all of its tabs share that one floor.
   Undo goes back 100 steps, including another tab's. A reload forgets those steps, and turns tuning
   back on.

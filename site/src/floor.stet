@@ -5,6 +5,7 @@ import ./labels { labels_for, pixel_for }
 import ./paint/brush { Vector, disc, ring, streak }
 import ./paint/lines { kindling_color }
 import ./paint/scene { paint_scene }
+import ./paint/spots { paint_labels }
 import ./playback
 import ./rules/gesture { eraser_radius }
 import ./rules/point { floor_height, floor_width }
@@ -33,8 +34,11 @@ fn paint(canvas: HTMLCanvasElement) {
   pen = canvas.get_context("2d") else return
   pen.reset_transform()
   pen.scale(F64(width) / F64(floor_width), F64(height) / F64(floor_height))
-  paint_scene(pen, studio.planned, studio.sketch.start, @labels, playback.tick, @pixel)
+  paint_scene(pen, studio.planned, studio.sketch.start, playback.tick, @pixel)
   paint_gesture(pen)
+
+  // They come last, so that nothing can hide them.
+  paint_labels(pen, studio.planned, @labels, playback.tick, @pixel)
 }
 
 fn paint_gesture(pen: CanvasRenderingContext2D) {

@@ -1,7 +1,7 @@
 // Paints the running flames, their sparks and the spots' flares.
 import browser
 import math { tau }
-import ../rules/show { Show, ticks_per_second }
+import ../rules/show { Flare, Show, ticks_per_second }
 import ./brush { Vector, disc, glow, noise, ring, streak }
 import ./lines { place_on }
 
@@ -30,9 +30,7 @@ pub fn paint_flames(pen: CanvasRenderingContext2D, show: Show, tick: Int) {
   }
 
   for i, flare in show.flares {
-    if flare.tick is some(lit) {
-      paint_flare(pen, Vector.of(flare.place), seconds_in(tick - lit), i)
-    }
+    if age_of(flare, tick) is some(age) { paint_flare(pen, Vector.of(flare.place), age, i) }
   }
 
   pen.global_composite_operation = :source_over
@@ -83,8 +81,13 @@ fn spark_color(life: F64) -> Text {
   "hsl({(12.0 + 38.0 * life).round()} 100% {(50.0 + 25.0 * life).round()}% / {min(life * 2.0, 1.0).to_fixed(2)})"
 }
 
+// How many seconds the spot has been flaring for. It's none before the flare, and once that's over.
+pub fn age_of(flare: Flare, tick: Int) -> F64? {
+  age = seconds_in(tick - try flare.tick)
+  if 0.0 < age < flare_seconds { age } else { none }
+}
+
 fn paint_flare(pen: CanvasRenderingContext2D, place: Vector, age: F64, spot: Int) {
-  if not (0.0 < age < flare_seconds) { return }
   fade = 1.0 - age / flare_seconds
   glow(pen, place, 280.0, "255 130 40", 0.4 * fade.powi(3))
   glow(pen, place, 70.0, "255 240 200", fade * fade)

@@ -1,19 +1,18 @@
-// Paints one moment of the show. The bricks behind it are the canvas's background, in style.css.
+// Paints one moment of the show, but for its labels. The bricks behind it are the canvas's
+// background, in style.css.
 import browser
-import ../labels { Label }
 import ../rules/point { Point, floor_height, floor_width }
 import ../rules/show { Show, ticks_per_second }
 import ./flames { paint_flames }
 import ./lines { paint_lines }
 import ./salamander { paint_salamander }
-import ./spots { paint_labels, paint_rings }
+import ./spots { paint_rings }
 
 // `pixel` is the size of one of a label's pixels, in the floor's units.
 pub fn paint_scene(
   pen: CanvasRenderingContext2D,
   show: Show,
   start: Point?,
-  labels: [Label],
   tick: Int,
   pixel: F64,
 ) {
@@ -26,6 +25,5 @@ pub fn paint_scene(
   }
 
   paint_rings(pen, show, pixel)
-  paint_labels(pen, show, labels, pixel)
   paint_flames(pen, show, tick)
 }

@@ -3,6 +3,7 @@ import browser
 import ../labels { Label, Pointer }
 import ../rules/show { Flare, Show }
 import ./brush { Vector, disc, ring, streak }
+import ./flames { age_of }
 
 const ink = "#1c0d08"
 
@@ -17,10 +18,18 @@ pub fn paint_rings(pen: CanvasRenderingContext2D, show: Show, pixel: F64) {
   }
 }
 
-pub fn paint_labels(pen: CanvasRenderingContext2D, show: Show, labels: [Label], pixel: F64) {
-  for pointer in labels.filter_map(label => label.pointer()) { paint_pointer(pen, pointer, pixel) }
-  for i, label in labels {
-    paint_label(pen, label, color_of(show, show.flares[i]), pixel)
+// A label is left out, with its pointer, while its own spot flares.
+pub fn paint_labels(
+  pen: CanvasRenderingContext2D,
+  show: Show,
+  labels: [Label],
+  tick: Int,
+  pixel: F64,
+) {
+  shown = List.filled_by(labels.size, i => i).filter(i => age_of(show.flares[i], tick) is none)
+  for pointer in shown.filter_map(i => labels[i].pointer()) { paint_pointer(pen, pointer, pixel) }
+  for i in shown {
+    paint_label(pen, labels[i], color_of(show, show.flares[i]), pixel)
   }
 }
 

@@ -149,9 +149,10 @@ test "a label that has moved is tied to its spot by thin dashes" {
   }
 }
 
-// A label is solid all round, and a flare's rays have gaps between them.
+// A label is solid all over, and a flare's rays have gaps between them.
 fn is_left_out(tab: BrowserTab, label: Label) -> Bool {
-  colors_at(tab, outline(label.pill, 7.5)).any(color => color.a < 255)
+  places = [2.5, 5.0, 7.5].flat_map(radius => outline(label.pill, radius))
+  colors_at(tab, places).any(color => color.a < 255)
     and not ink_across(tab, label.pill, 0.0).has(true)
 }
 
