@@ -1,4 +1,4 @@
-import ./helpers { at, line }
+import ./helpers { at, line, sweeps }
 import ./patterns { Pattern }
 
 const reach = 20
@@ -40,6 +40,33 @@ test "a drag adds one line, without its tremors" {
   strokes = shelves().strokes + [line([(50, 50), (56, 50), (56, 90)], thickness: 9)]
   expect draw(shelves(), [at(50, 50), at(56, 50), at(58, 52), at(56, 90)])
     == :changed(Sketch { ..shelves(), strokes })
+}
+
+const too_much = Outcome.refused("That's too much kindling. Erase some first.")
+
+fn lay(before: Sketch, corners: [(Int, Int)]) -> Outcome {
+  Gesture.drawing(line(corners)).finish(before, reach)
+}
+
+test "a scribble of 900 sweeps is refused" {
+  expect lay(Pattern.cake.sketch(), sweeps(900)) == too_much
+}
+
+test "as thirty lines, its first five are taken, but not all" {
+  var sketch = Sketch {}
+  for i in 0..30 {
+    match lay(sketch, sweeps(900)[30 * i..30 * i + 31]) {
+      :changed(next) => sketch = next
+      refusal => { expect i >= 5 and refusal == too_much }
+    }
+  }
+
+  expect sketch.strokes.size < 30
+}
+
+test "150 sweeps across the floor are taken" {
+  corners = List.filled_by(151, i => (50 + 1100 * (i % 2), 100 + 4 * i))
+  expect lay(Sketch {}, corners) == :changed(Sketch { strokes: [line(corners)] })
 }
 
 test "the salamander goes to the line that's closest to where it's let go" {

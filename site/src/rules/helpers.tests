@@ -10,6 +10,11 @@ pub fn line(corners: [(Int, Int)], thickness: Thickness = 5) -> Stroke {
   Stroke.through(thickness, corners.map(((x, y)) => at(x, y)))
 }
 
+// The corners of a scribble that sweeps to and fro in a patch 250 wide.
+pub fn sweeps(count: Size) -> List<(Int, Int)> {
+  List.filled_by(count + 1, i => (300 + 250 * (i % 2), 200 + 37 * i % 250))
+}
+
 // The tick at which one point catches, as drawn, when the fire is lit at another.
 pub fn arrival(strokes: [Stroke], from: Point, to: Point) -> Int? {
   network = weave(strokes)
