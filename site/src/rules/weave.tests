@@ -1,4 +1,7 @@
+import random
+import ./gesture { Gesture }
 import ./helpers { arrival, at, line }
+import ./sketch { Sketch }
 
 const base = line([(0, 100), (200, 100)])
 
@@ -125,4 +128,37 @@ test "two twigs that run side by side burn along together" {
 test "shading has fewer than two stretches for each segment" {
   shading = line(List.filled_by(60, i => (100 + (i + 1) / 2 % 2 * 300, 100 + i / 2 * 2)))
   expect weave([shading]).stretches.size < 2 * segments_of([shading]).size
+}
+
+// The page's wait grows with the contacts, and this many take it a second or two.
+const most_contacts = 300_000
+
+test "however a floor is scribbled on, drawing is refused before it has too many contacts" {
+  set_time_limit(120s)
+  (width, height) = each((12, 12), (40, 40), (1100, 10), (250, 250), (1200, 800))
+  stride = each(9, 1200)
+  var rng = random.new(1), sketch = Sketch {}, moves = 16, is_growing = true
+  var x = 0, y = 0
+
+  // The lines get longer until one is refused, and then shorter, to fill what room is left.
+  while moves >= 16 {
+    var gesture = Gesture.drawing(Stroke(9, at(600 - width / 2 + x, 400 - height / 2 + y)))
+    for _ in 0..moves {
+      (left, top) = (max(x - stride, 0), max(y - stride, 0))
+      x = left + rng.below(min(x + stride, width) - left + 1)
+      y = top + rng.below(min(y + stride, height) - top + 1)
+      gesture = gesture.moved_to(at(600 - width / 2 + x, 400 - height / 2 + y))
+    }
+
+    if gesture.finish(sketch, 20) is :changed(next) {
+      sketch = next
+      expect contacts_between(segments_of(sketch.strokes)).size <= most_contacts
+    } else {
+      is_growing = false
+    }
+
+    moves = if is_growing { moves * 2 } else { moves / 2 }
+  }
+
+  expect not sketch.strokes.is_empty()
 }
