@@ -6,14 +6,6 @@ spots. The page thickens and thins the approaches so that the spots flare togeth
 
 Run it with `stet run --watch`. It's written in Stet, whose pages are experimental.
 
-## Questions for the owner
-
-The spec leaves these open.
-
-1. **Should a drawing have a limit?** It has none, and each change to its lines works out all the
-   junctions again. In one trial that took 0.2 s for 150 sweeps across the floor, and 0.5 s for 300
-   in a patch 120 wide. For 900 in a patch 250 wide it took over 10 s, and so did opening the page.
-
 ## Its rules
 
 - Lines are joined where their drawn edges touch or are within 2 units, on a floor of 1200 by 800.
@@ -34,6 +26,9 @@ The spec leaves these open.
   the trail.
 - The salamander or a spot goes on the line whose drawn edge is closest to the press. The eraser
   takes the whole of any line that it's swept across, and none that its trail doesn't touch.
+- The floor takes a load of at most 45 million, on every device. A line that would pass that is
+  refused whole, and nothing changes. A floor that was saved with more still opens, however long
+  that takes, and allows everything but drawing until enough is erased.
 - A spot's label has the number and the verdict that the panel gives it. It lies whole on the floor,
   and covers no other label and no ring. It goes above its spot, or below at the top wall, and only
   moves if a ring, another label or another's pointer is there. It then stays near, and a dashed
@@ -44,6 +39,14 @@ The spec leaves these open.
 - The floor is saved in the browser after each change, and all of its tabs share that one floor.
   Undo goes back 100 steps, including another tab's. A reload forgets those steps, and turns tuning
   back on.
+
+## The limit on kindling
+
+Lines take far longer to join where they're crowded, so the load counts crowding as well as length.
+The floor is ruled into squares of 10 units. **The load is the length of kindling in each square,
+times the length in it and the eight around it, added up.** A line is made of steps of up to 10
+units across and down. Each belongs to the square that it ends in, and counts as at least 10 long,
+so a line that's drawn slowly, in short steps, counts for more.
 
 ## What's proved and tested
 

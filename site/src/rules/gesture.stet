@@ -1,4 +1,5 @@
 // What a press, a drag and a release do to the sketch.
+import ./load { is_too_much }
 import ./point { Point }
 import ./sketch { Sketch, max_spots }
 import ./stroke { Stroke }
@@ -33,11 +34,20 @@ pub fn Gesture.finish(self, before: Sketch, reach: Int) -> Outcome {
   }
 
   claim if self is :drawing(path) and path.points.size >= 2 {
-    result == :changed(Sketch { ..before, strokes: before.strokes + [path] })
+    match result {
+      :changed(after) => after == Sketch { ..before, strokes: before.strokes + [path] }
+      :refused(_) => is_too_much(before.strokes + [path])
+    }
   }
+
+  // Drawing never takes a floor past the limit, and one that's past it can still be erased.
+  claim if self is :drawing(_) and result is :changed(after) { not is_too_much(after.strokes) }
+  claim if self is :erasing(_) { result is :changed(_) }
 
   match self {
     :drawing(path) if path.points.size < 2 => :refused("Drag to draw a line.")
+    :drawing(path) if is_too_much(before.strokes + [path]) =>
+      :refused("That's too much kindling. Erase some first.")
     :drawing(path) => :changed(Sketch { ..before, strokes: before.strokes + [path] })
     :erasing(path) => :changed(erase(before, path, eraser_radius(reach)))
     :placing_start(place) => {
