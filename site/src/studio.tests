@@ -1,6 +1,8 @@
 // What a person has made isn't lost.
+import json
 import test_tabs { BrowserTab, css, open_blank_tab, open_tab, wait }
 import ./helpers { drag_through, open_corner }
+import ./rules/helpers as drawing
 
 with test_tabs
 
@@ -106,4 +108,74 @@ test "a saved sketch that's damaged gives way to the cake, and isn't erased" {
   tab.visit("/")
   expect tab.is_visible("5 of 5 spots will flare at 5.84 s.")
   expect tab.stored(:local, "sketch") == `{"strokes":[`
+}
+
+fn scribble(tab: BrowserTab, corners: [(Int, Int)]) {
+  use_tool(tab, "Draw", corners.map(((x, y)) => (F64(x), F64(y))))
+}
+
+const too_much = "That's too much kindling. Erase some first."
+
+test "a line that's too much changes nothing: not the floor, what's saved, Undo or Redo" {
+  set_time_limit(120s)
+  tab = open_tab("/")
+  for label in ["Sheaf of wheat", "Birthday cake", "Rosette tart", "Undo"] { tab.click(label) }
+  (cake, saved_cake) = (report(tab), tab.stored(:local, "sketch"))
+  expect cake.has("5 of 5 spots will flare at 5.84 s.") and saved_cake is not none
+
+  // Sweeps along one track pass the limit in few moves.
+  scribble(tab, List.filled_by(46, i => (50 + 1100 * (i % 2), 100)))
+  expect tab.is_visible(too_much)
+  expect report(tab) == cake and tab.stored(:local, "sketch") == saved_cake
+  tab.click("Redo")
+  expect report(tab)[2].starts_with("6 of 6 spots") and tab.is_disabled("Redo")
+  for label in ["Undo", "Undo"] { tab.click(label) }
+  expect report(tab)[0] == "The oven floor, with 76 lines of kindling"
+  tab.click("Redo")
+  tab.reload()
+  expect report(tab) == cake
+}
+
+test "150 sweeps across the floor are taken" {
+  set_time_limit(120s)
+  tab = open_tab("/")
+  tab.click("Clear the floor")
+  scribble(tab, List.filled_by(151, i => (50 + 1100 * (i % 2), 100 + 4 * i)))
+  expect report(tab)[0] == "The oven floor, with 1 line of kindling"
+}
+
+fn open_saved(sketch: Sketch) -> BrowserTab {
+  tab = open_blank_tab()
+  tab.store(:local, "sketch", json.encode(sketch))
+  tab.visit("/")
+  tab
+}
+
+// gesture.tests does this with 900 sweeps, which take longer to open than a test's tab will wait.
+test "a floor that was saved over the limit opens, and can be drawn on once it's erased" {
+  set_time_limit(120s)
+  tab = open_saved(Sketch { strokes: [drawing.line(drawing.sweeps(250))] })
+  expect report(tab)[0] == "The oven floor, with 1 line of kindling"
+  use_tool(tab, "Erase", [(300.0, 200.0)])
+  expect tab.is_visible("The floor is bare. Draw something.")
+  scribble(tab, [(100, 100), (200, 100)])
+  expect report(tab)[0] == "The oven floor, with 1 line of kindling"
+}
+
+test "a floor that's over the limit takes no line, but can be marked, lit and cleared" {
+  set_time_limit(120s)
+  strokes = [drawing.line(drawing.sweeps(250))]
+  tab = open_saved(Sketch { strokes })
+  scribble(tab, [(100, 100), (200, 100)])
+  expect tab.is_visible(too_much)
+  use_tool(tab, "Salamander", [(300.0, 200.0)])
+  use_tool(tab, "Spots", [(550.0, 237.0)])
+  expect report(tab)[2].starts_with("1 of 1 spot will flare")
+  expect Sketch.from_saved(tab.stored(:local, "sketch") else "")?.strokes == strokes
+  tab.set_frame_rate(2)
+  tab.click("Light it")
+  wait(1s)
+  expect tab.value("Time") != "0"
+  tab.click("Clear the floor")
+  expect tab.is_visible("The floor is bare. Draw something.")
 }

@@ -1,3 +1,4 @@
+import json
 import ./helpers { at, line, sweeps }
 import ./patterns { Pattern }
 
@@ -67,6 +68,15 @@ test "as thirty lines, its first five are taken, but not all" {
 test "150 sweeps across the floor are taken" {
   corners = List.filled_by(151, i => (50 + 1100 * (i % 2), 100 + 4 * i))
   expect lay(Sketch {}, corners) == :changed(Sketch { strokes: [line(corners)] })
+}
+
+test "a floor that was saved with 900 sweeps is read whole, and can be marked and erased" {
+  heavy = Sketch { strokes: [line(sweeps(900))] }
+  expect Sketch.from_saved(json.encode(heavy)) == heavy
+  expect lay(heavy, [(100, 100), (200, 100)]) == too_much
+  expect mark(heavy, at(300, 200)) == :changed(Sketch { ..heavy, spots: [at(300, 200)] })
+  expect sweep(heavy, [at(300, 200)]) == :changed(Sketch {})
+  expect lay(Sketch {}, [(100, 100), (200, 100)]) is :changed(_)
 }
 
 test "the salamander goes to the line that's closest to where it's let go" {
