@@ -26,7 +26,7 @@ Run it with `stet run --watch`. It's written in Stet, whose pages are experiment
   the trail.
 - The salamander or a spot goes on the line whose drawn edge is closest to the press. The eraser
   takes the whole of any line that it's swept across, and none that its trail doesn't touch.
-- The floor takes a load of at most 45 million, on every device. A line that would pass that is
+- The floor takes a load of at most 40 million, on every device. A line that would pass that is
   refused whole, and nothing changes. A floor that was saved with more still opens, however long
   that takes, and allows everything but drawing until enough is erased.
 - A spot's label has the number and the verdict that the panel gives it. It lies whole on the floor,
@@ -47,6 +47,14 @@ The floor is ruled into squares of 10 units. **The load is the length of kindlin
 times the length in it and the eight around it, added up.** A line is made of steps of up to 10
 units across and down. Each belongs to the square that it ends in, and counts as at least 10 long,
 so a line that's drawn slowly, in short steps, counts for more.
+
+That leaves room for 150 quick sweeps across the whole floor (37 million), about 190 in a patch 250
+wide, or 632 steps in one place.
+
+**The slowest floor that was found within the limit opens in about 2.4 s,** in headless Chromium on
+a four-core Xeon. It has long Branches at random across the floor, and eight spots of which only
+three can be brought into time. A knot in one place takes about 2.2 s, and the 150 sweeps 0.5 s. On
+that machine, a floor that was saved with 900 sweeps in the patch takes about 35 s.
 
 ## What's proved and tested
 

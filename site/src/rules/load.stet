@@ -4,7 +4,7 @@ import ./segment { Segment, segments_of }
 import ./stroke { Stroke, longest_step }
 
 // README.md has the time that the slowest such floor takes to open.
-const most_load = 45_000_000
+const most_load = 40_000_000
 
 pub fn is_too_much(strokes: [Stroke]) -> Bool { load_of(strokes) > most_load }
 

@@ -34,5 +34,5 @@ test "the load is that of each pair of steps that lie close, and erasing a line 
 // All of its steps end in one square, so its load is the square of ten times their number.
 fn knot(steps: Size) -> Stroke { line(List.filled_by(steps + 1, i => (i % 2 * 8, 0))) }
 
-expect not is_too_much([knot(670)])
-expect is_too_much([knot(671)])
+expect not is_too_much([knot(632)])
+expect is_too_much([knot(633)])
