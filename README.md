@@ -58,14 +58,17 @@ that machine, a floor that was saved with 900 sweeps in the patch takes about 35
 
 ## What's proved and tested
 
-The proofs are in site/src/rules. They follow a drawing from the gestures that make it to the show
-that the page plays, and stop where that show is painted or put into words.
+The proofs are in site/src/rules and site/src/labels.stet. They follow a drawing from the gestures
+that make it to the show that the page plays and its labels, and stop where those are painted, or
+put into the panel's words.
 
 **Proved:**
 
 - **Gestures** (`Gesture.finish`). No gesture leaves a line of no length, more than eight spots, two
   spots in one place, or a spot or the salamander off the lines. Placing those changes no line, and
   drawing only adds its own. A saved floor is checked against the same rules each time it's read.
+- **The limit** (`Gesture.finish`). A line is taken just if the floor is then within the limit, and
+  erasing is never refused. Adding up the load is only tested.
 - **The network** (`weave`). Every drawn line is in it whole and once, at its own thickness and in
   its own place, with junctions rounded to whole units. All that's added is a bridge between two
   lines that were found to touch. Deciding whether they touch, and that none of the needed
@@ -81,22 +84,33 @@ that the page plays, and stop where that show is painted or put into words.
 - **The finale** (`Show.new`, `Show.timing`). If the fire reaches any spot, at least one flares at
   the finale. A spot counts as in time just if it does, and otherwise as early or late by the true
   amount, or as unlit.
+- **Labels** (`labels_for`, `arrange`). Each spot has a label with its number, and with the verdict
+  that the panel goes by. Every label lies on the floor and covers no other label and no ring, which
+  is checked on every call. One whose usual place is clear of the rings and of the others' usual
+  places stays there. Their sizes, the usual places and the measuring of gaps are only tested.
 
-A proof says nothing of a call that panics or never ends. That the tuner always gives an answer is
-only tested.
+A proof says nothing of a call that panics or never ends. That the tuner always gives an answer, and
+that there's always room for every label, are only tested.
 
 **Only tested:**
 
 - The rules about touching, gaps and trailing, against a slow model on generated drawings, both as
   drawn and after tuning (touching.tests).
+- The load, against a slow model, and that erasing never adds to it (load.tests). That scribbles
+  within the limit have at most 300,000 pairs of steps that touch (weave.tests). The times above
+  were measured by hand.
+- That a label which has moved is near its spot and tied to it, and had something in its way, against
+  a slow model on generated crowds of spots (labels.tests).
 - That the tuner changes lines gently, and which group it picks when two are as large.
 - That a press places the salamander or a spot, and on which line. What the eraser takes, removing
   a spot, and that the three pictures keep the gestures' rules and have every spot in time.
 - The page, in Chromium: its buttons, Undo and Redo, the panel's words, the timeline's marks and
-  the floor's fit in a window (app.tests), and saving, with two tabs or no room (studio.tests).
-- The embers, sparks and flares, the eraser's trail, and that a moment looks the same however it's
-  reached (floor.tests). Those tests sample pixels, and don't compare whole pictures. The spots'
-  labels on the canvas and the salamander's shape have no tests.
+  the floor's fit in a window (app.tests), and saving, with two tabs or no room. That a refused line
+  changes nothing, and that a floor over the limit can still be used (studio.tests).
+- The embers, sparks and flares, the eraser's trail, where the salamander's nose is, and that a
+  moment looks the same however it's reached (floor.tests). That labels and pointers are painted
+  whole and in their places, or left out for a flare (spots.tests). Those tests sample pixels, and
+  don't compare whole pictures or read each letter. The rest of the salamander's shape has no tests.
 
 ## Parts
 

@@ -5,6 +5,8 @@ import ./paint/brush { Vector }
 import ./rules/point { floor_height, floor_width }
 import ./rules/show { Show, Timing }
 
+part lemmas/labels
+
 // Labels keep their size on the page, so that they can be read on a phone, until it's very narrow.
 pub fn pixel_for(shown_width: Int) -> F64 { min(F64(floor_width) / F64(shown_width), 2.6) }
 
@@ -13,10 +15,13 @@ pub data Pill { center: Vector, half: F64, radius: F64 }
 
 // It's negative if they overlap.
 fn Pill.gap_to(self, other: Pill) -> F64 {
-  across = max((@center.x - other.center.x).abs() - (@half + other.half), 0.0)
-  down = (@center.y - other.center.y).abs()
+  across = max(apart(@center.x, other.center.x) - (@half + other.half), 0.0)
+  down = apart(@center.y, other.center.y)
   (across * across + down * down).sqrt() - (@radius + other.radius)
 }
+
+// Unlike `abs`, this lets the prover see that the order makes no difference.
+fn apart(a: F64, b: F64) -> F64 { max(a - b, b - a) }
 
 fn Pill.gap_to_walls(self, floor: Vector) -> F64 {
   min(min(@center.x, floor.x - @center.x) - @half, min(@center.y, floor.y - @center.y)) - @radius
@@ -71,6 +76,20 @@ table warning_for(timing: Timing) -> Str {
 
 // It doesn't depend on the moment, so labels don't shift while the show plays.
 pub fn labels_for(show: Show, pixel: F64) -> List<Label> {
+  // Each spot has a label, with its number and its verdict.
+  claim result.size == show.flares.size
+  claim every i, flare in show.flares {
+    identical(result[i].spot, Vector.of(flare.place) / pixel)
+      and result[i].text == match show.timing(flare) {
+        :in_time => "{i + 1}"
+        :early(_) => "{i + 1} early"
+        :late(_) => "{i + 1} late"
+        :unreached => "{i + 1} unlit"
+      }
+  }
+
+  claim are_all_clear(result, Vector { x: F64(floor_width), y: F64(floor_height) } / pixel)
+
   floor = Vector { x: F64(floor_width), y: F64(floor_height) } / pixel
   homes = List.filled_by(show.flares.size, i => {
     text = "{i + 1}{warning_for(show.timing(show.flares[i]))}"
@@ -80,6 +99,18 @@ pub fn labels_for(show: Show, pixel: F64) -> List<Label> {
   // Much depends on which label chooses first, so each has a try at that.
   tries = List.filled_by(homes.size, first => arrange(homes, first, floor))
   tries.min_by(total_cost) else []
+}
+
+// Every label lies whole on the floor, and covers no other label and no ring.
+spec fn are_all_clear(labels: [Label], floor: Vector) -> Bool {
+  every i in 0..labels.size { is_clear(labels, i, floor) }
+}
+
+spec fn is_clear(labels: [Label], i: Int, floor: Vector) -> Bool {
+  label = labels.get(i) else return false
+  label.pill.gap_to_walls(floor) >= 0.0 and every j, other in labels {
+    label.pill.gap_to(other.ring()) >= 0.0 and (i == j or label.pill.gap_to(other.pill) >= 0.0)
+  }
 }
 
 // A label's home is above its spot, unless that would put it off the floor.
@@ -97,19 +128,44 @@ fn at_home(text: Str, spot: Vector, floor: Vector) -> Label {
 // The labels that have no room at home wait inside their rings, and take turns to find a place.
 // After one round they all have one, and each later move lowers their cost, so the rounds end.
 fn arrange(homes: [Label], first: Size, floor: Vector) -> List<Label> {
+  require first < homes.size
+  claim result.size == homes.size and are_all_clear(result, floor)
+  claim every i, home in homes {
+    result[i].text == home.text and identical(result[i].spot, home.spot)
+  }
+
+  // A label that has room at home stays there.
+  claim every i, home in homes {
+    if is_clear(homes, i, floor) { identical(result[i], home) }
+  }
+
   var labels = List.filled_by(homes.size, i => {
-    if can_stay(homes, i, floor) { homes[i] } else { Label { ..homes[i], pill: homes[i].ring() } }
+    if has_room_among(homes, i, floor) {
+      homes[i]
+    } else {
+      Label { ..homes[i], pill: homes[i].ring() }
+    }
   })
 
   var is_settled = false
   while not is_settled {
+    invariant keeps_to(labels, homes, floor) and (not is_settled or are_all_clear(labels, floor))
+
     is_settled = true
     for turn in 0..homes.size {
-      i = (first + turn) % homes.size
-      if can_stay(homes, i, floor) { continue }
+      invariant keeps_to(labels, homes, floor)
+      invariant every k in 0..homes.size {
+        if is_settled and (first <= k < first + turn or k + homes.size < first + turn) {
+          is_clear(labels, k, floor)
+        }
+      }
+
+      i = if first + turn < homes.size { first + turn } else { first + turn - homes.size }
+      if has_room_among(homes, i, floor) { continue }
       others = all_but(labels, i)
       best = best_place(homes[i], others, floor)
-      if not labels[i].has_room(others, floor) or best.cost(others) < labels[i].cost(others) {
+      if not has_room_among(labels, i, floor) or best.cost(others) < labels[i].cost(others) {
+        proof leaves_others_clear(labels, i, best, floor)
         labels[i] = best
         is_settled = false
       }
@@ -119,8 +175,10 @@ fn arrange(homes: [Label], first: Size, floor: Vector) -> List<Label> {
   labels
 }
 
-fn can_stay(homes: [Label], i: Int, floor: Vector) -> Bool {
-  homes[i].has_room(all_but(homes, i), floor)
+fn has_room_among(labels: [Label], i: Int, floor: Vector) -> Bool {
+  claim result == is_clear(labels, i, floor)
+
+  labels[i].has_room(all_but(labels, i), floor)
 }
 
 fn all_but(labels: [Label], i: Int) -> List<Label> { labels[..i] + labels[i + 1..] }
@@ -167,11 +225,22 @@ const farthest_reach = 360
 
 // Tries its home, and then circles round the spot, until those are too far off to be any better.
 fn best_place(home: Label, others: [Label], floor: Vector) -> Label {
+  claim result.has_room(others, floor)
+  claim result.text == home.text and identical(result.spot, home.spot)
+
   var best: Label? = if home.has_room(others, floor) { home } else { none }
   var least = home.cost(others)
   for reach in 30..=farthest_reach by 6 {
+    invariant if best is some(it) {
+      it.has_room(others, floor) and it.text == home.text and identical(it.spot, home.spot)
+    }
+
     if best is not none and (reach >= least or reach > near_reach) { break }
     for step in 0..reach {
+      invariant if best is some(it) {
+        it.has_room(others, floor) and it.text == home.text and identical(it.spot, home.spot)
+      }
+
       center = home.spot + Vector.at_angle(pi / 2.0 + tau * F64(step) / F64(reach)) * F64(reach)
       moved = Label { ..home, pill: Pill { ..home.pill, center }, reach }
       if moved.pill.gap_to(home.ring()) < shortest_pointer { continue }
