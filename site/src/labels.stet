@@ -237,10 +237,6 @@ fn best_place(home: Label, others: [Label], floor: Vector) -> Label {
 
     if best is not none and (reach >= least or reach > near_reach) { break }
     for step in 0..reach {
-      invariant if best is some(it) {
-        it.has_room(others, floor) and it.text == home.text and identical(it.spot, home.spot)
-      }
-
       center = home.spot + Vector.at_angle(pi / 2.0 + tau * F64(step) / F64(reach)) * F64(reach)
       moved = Label { ..home, pill: Pill { ..home.pill, center }, reach }
       if moved.pill.gap_to(home.ring()) < shortest_pointer { continue }

@@ -12,16 +12,5 @@ spec fn keeps_to(labels: [Label], homes: [Label], floor: Vector) -> Bool {
 
 proof fn leaves_others_clear(labels: [Label], i: Int, moved: Label, floor: Vector) {
   require 0 <= i < labels.size and moved.has_room(all_but(labels, i), floor)
-  claim every j, other in labels { i == j or other.pill.gap_to(moved.pill) >= 0.0 } by {
-    is_as_far_back(moved.pill, other.pill)
-  }
-}
-
-proof fn is_as_far_back(a: Pill, b: Pill) {
-  claim if a.gap_to(b) >= 0.0 { b.gap_to(a) >= 0.0 }
-
-  prove identical(apart(a.center.x, b.center.x), apart(b.center.x, a.center.x))
-  prove identical(apart(a.center.y, b.center.y), apart(b.center.y, a.center.y))
-  prove identical(a.half + b.half, b.half + a.half)
-  prove identical(a.radius + b.radius, b.radius + a.radius)
+  claim every j, other in labels { i == j or other.pill.gap_to(moved.pill) >= 0.0 }
 }
