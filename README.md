@@ -14,8 +14,8 @@ Run it with `stet run --watch`. It's written in Stet, whose pages are experiment
   its own. It makes no difference where the pen was lifted.
 - Lines that run side by side are joined about every 30 units, so one may trail the other. It trails
   by at most the time that 80 units take to burn, on the thickest line within 40 units: 0.24 s on
-  Straw, 0.4 s on Twig, 0.72 s on Branch, and 1.28 s where the tuner has thickened a line all that it
-  can. Two Twigs that burn along together are usually about 0.03 s apart.
+  Straw, 0.4 s on Twig, 0.72 s on Branch, and 1.28 s where the tuner has thickened a line all that
+  it can. Two Twigs that burn along together are usually about 0.03 s apart.
 - A spot waits for the flame on its own line, within that rule on trailing. So where lines overlap,
   another flame may pass it before it flares.
 - Junctions go by the drawn thickness, so a thickened line doesn't light what it now overlaps.
@@ -73,10 +73,11 @@ put into the panel's words.
   its own place, with junctions rounded to whole units. All that's added is a bridge between two
   lines that were found to touch. Deciding whether they touch, and that none of the needed
   junctions is left out, are only tested.
-- **The fire** (`Show.new`, `Burn.eaten`). At the thicknesses on show, each end of a stretch and each
-  spot catches exactly when the earliest flame can get there. It stays unlit if no trail through the
-  network leads there from the salamander. A flame's time is the length times the thickness. A lit
-  stretch burns completely, and no part burns twice. The time "as drawn" is exact too.
+- **The fire** (`Show.new`, `Burn.eaten`). At the thicknesses on show, each end of a stretch and
+  each spot catches exactly when the earliest flame can get there. It stays unlit if no trail
+  through the network leads there from the salamander. A flame's time is the length times the
+  thickness. A lit stretch burns completely, and no part burns twice. The time "as drawn" is exact
+  too.
 - **Tuning** (`Show.new`, `tune`). It never moves, adds or drops a stretch, and keeps each from 2 to
   16 units thick. With the same junctions, no other thicknesses in that range would have more spots
   flare together, so the panel is right that no thickness brings a stray spot into time with the
@@ -96,11 +97,11 @@ that there's always room for every label, are only tested.
 
 - The rules about touching, gaps and trailing, against a slow model on generated drawings, both as
   drawn and after tuning (touching.tests).
-- The load, against a slow model, and that erasing never adds to it (load.tests). That scribbles
-  within the limit have at most 300,000 pairs of steps that touch (weave.tests). The times above
-  were measured by hand.
-- That a label which has moved is near its spot and tied to it, and had something in its way, against
-  a slow model on generated crowds of spots (labels.tests).
+- The load, against a slow model, and that erasing never adds to it (load.tests). That ten kinds of
+  scribble, drawn up to the limit, have at most 300,000 pairs of steps that touch (weave.tests). The
+  times above were measured by hand.
+- That a label which has moved is near its spot and tied to it, and had something in its way,
+  against a slow model on generated crowds of spots (labels.tests).
 - That the tuner changes lines gently, and which group it picks when two are as large.
 - That a press places the salamander or a spot, and on which line. What the eraser takes, removing
   a spot, and that the three pictures keep the gestures' rules and have every spot in time.
