@@ -2,7 +2,8 @@
 
 Draw in glowing kindling on an oven floor, put the salamander on a line, and mark up to eight
 spots. The page thickens and thins the approaches so that the spots flare together. Press
-**Light it**, or drag the timeline. There are three pictures to start from.
+**Light it**, or drag the timeline. There are three pictures to start from. **Keep** puts a show on
+a shelf, from which it can be opened again or sent as a link.
 
 Run it with `stet run --watch`. It's written in Stet, whose pages are experimental.
 
@@ -39,6 +40,48 @@ Run it with `stet run --watch`. It's written in Stet, whose pages are experiment
 - The floor is saved in the browser after each change, and all of its tabs share that one floor.
   Undo goes back 100 steps, including another tab's. A reload forgets those steps, and turns tuning
   back on.
+- The salamander turns about its nose, as little as it can from facing right, until it lies on the
+  floor and clear of the kindling. If it can, it also leaves room to wriggle, and for lines to be
+  thickened. Where there's no room, it keeps to the floor first, and then as little of it as can be
+  lies on kindling. Only its head, which has to meet a line, is let off.
+
+## The shelf and links
+
+A *show* is a name, the lines, the salamander, the spots in order, and the tuning switch. These must
+always hold:
+
+- A show that's kept or sent comes back exactly, point for point, and so burns exactly as it did.
+- Only Remove, or a replacement that was agreed to, changes or loses a kept show.
+- No link, whatever it holds, changes the floor or the shelf until Keep or Edit a copy is pressed.
+- A link that's made now opens in every later version.
+
+**The shelf**
+
+- Keep asks for a name, and keeps what was on the screen when it was pressed. It's disabled on a
+  bare floor, and refuses one that's over the limit on kindling. If the browser can't store the
+  show, it says so. No refusal changes anything.
+- A name is one line of plain text, trimmed at both ends. It has to have something that can be seen,
+  and at most 40 characters, as a reader counts them: a flag is one, and so is a letter with its
+  accents. Since such a character can be of any size, a name of over 320 bytes is also too long,
+  which keeps the pictures' links under 3,000 characters under any name.
+- Replacing a show of exactly the same name asks first, and so does Remove. If another tab changes
+  that show before the answer, the question is asked again.
+- The shelf lists the last kept first. It outlasts a reload, and tabs share it. A show that's
+  damaged in storage is left out, and its name is free.
+- Open puts a show on the floor as one step to undo, and sets the tuning switch, which Undo leaves
+  alone. Copy link shows the link, to be copied by hand, if the browser refuses.
+
+**Links**
+
+- A link has the whole show after its "#", in unaccented letters, digits, "-" and "_". Opening one,
+  or pasting it into a tab's address, starts a *visit*, at 0.00 s and with no tools, pictures or
+  shelf. The visitor's own floor, switch, shelf and steps to undo stay as they were, and still
+  follow other tabs. A reload starts the visit again.
+- In a visit, Keep and Edit a copy take the tuning switch as the visitor has left it. Edit a copy
+  and Back to my floor end the visit, and take the link out of the address.
+- A link is damaged if it's cut short or changed, has a bare floor, or breaks a rule of the floor or
+  of names. That, or too much kindling, starts no visit. The page shows the visitor's floor, and
+  says why until the message is dismissed, which takes the link out of the address.
 
 ## The limit on kindling
 
