@@ -7,6 +7,7 @@ import ./paint/lines { kindling_color }
 import ./paint/scene { paint_scene }
 import ./paint/spots { paint_labels }
 import ./playback
+import ./posture { heading_on }
 import ./rules/gesture { eraser_radius }
 import ./rules/point { floor_height, floor_width }
 import ./studio
@@ -16,6 +17,7 @@ var shown_width = 0
 
 live pixel = pixel_for(@shown_width)
 live labels = labels_for(studio.planned, @pixel)
+live heading = heading_on(studio.sketch)
 
 task repaint {
   restart on @shown_width, studio.planned, studio.sketch, playback.tick, hand.held
@@ -34,7 +36,7 @@ fn paint(canvas: HTMLCanvasElement) {
   pen = canvas.get_context("2d") else return
   pen.reset_transform()
   pen.scale(F64(width) / F64(floor_width), F64(height) / F64(floor_height))
-  paint_scene(pen, studio.planned, studio.sketch.start, playback.tick, @pixel)
+  paint_scene(pen, studio.planned, studio.sketch.start, @heading, playback.tick, @pixel)
   paint_gesture(pen)
 
   // They come last, so that nothing can hide them.

@@ -1,4 +1,5 @@
 // What the canvas shows at each moment. It's clear wherever nothing is painted.
+import math { tau }
 import test_tabs { BrowserTab, TestColor, css, open_tab, wait }
 import ./helpers { drag_through, is_like, open_corner, open_tee, open_with, scale }
 
@@ -110,25 +111,44 @@ fn is_skin(tab: BrowserTab, x: Int, y: Int) -> Bool {
   is_like(row(tab, y, x, x, 1)[0], TestColor { r: 0xf0, g: 0x55, b: 0x2a, a: 255 })
 }
 
-// Its snout is just behind the place, to each side, and none of it is ahead. `facing` is 1 for
-// right.
-fn has_nose_at(tab: BrowserTab, x: Int, y: Int, facing: Int) -> Bool {
+// Its snout is just behind the place, to each side, and none of it is ahead. It's turned clockwise
+// from facing right.
+fn has_nose_at(tab: BrowserTab, x: Int, y: Int, degrees: Int) -> Bool {
   [-3, 3].all(
-    side => is_skin(tab, x - 6 * facing, y + side)
-      and not is_skin(tab, x + 2 * facing, y + 2 * side)
-  ) and not is_skin(tab, x + 6 * facing, y)
+    side => is_skin_from(tab, x, y, degrees, -6, side)
+      and not is_skin_from(tab, x, y, degrees, 2, 2 * side)
+  ) and not is_skin_from(tab, x, y, degrees, 6, 0)
+}
+
+fn is_skin_from(tab: BrowserTab, x: Int, y: Int, degrees: Int, ahead: Int, aside: Int) -> Bool {
+  angle = F64(degrees) * tau / 360.0
+  across = F64(ahead) * angle.cos() - F64(aside) * angle.sin()
+  down = F64(ahead) * angle.sin() + F64(aside) * angle.cos()
+  is_skin(tab, x + across.round().to_int_clamped(), y + down.round().to_int_clamped())
 }
 
 test "the salamander's nose is where the fire starts" {
   set_time_limit(120s)
-  expect has_nose_at(open_tee(), 600, 100, 1)
+  expect has_nose_at(open_corner(), 300, 200, 0)
+  expect has_nose_at(open_tee(), 600, 100, 45)
 }
 
 test "that's so too where it turns its tail away from a wall" {
   set_time_limit(120s)
-  (x, y, facing) = each((100, 400, -1), (600, 780, 1), (100, 780, -1))
+  (x, y, degrees) = each((100, 400, -50), (600, 780, 25), (100, 780, 50))
   start = (F64(x), F64(y))
-  expect has_nose_at(open_with([[start, (900.0, 600.0)]], start, []), x, y, facing)
+  expect has_nose_at(open_with([[start, (900.0, 600.0)]], start, []), x, y, degrees)
+}
+
+test "near the left wall, the salamander is on the floor and off its line" {
+  set_time_limit(120s)
+  tab = open_with([[(120.0, 600.0), (900.0, 600.0)]], (120.0, 600.0), [])
+  expect has_nose_at(tab, 120, 600, -30)
+  kindling = row(tab, 600, 800, 800, 1)[0]
+  expect kindling.a == 255 and row(tab, 600, 160, 300, 2).all(color => is_like(color, kindling))
+
+  // Only its glow reaches the wall.
+  expect List.filled_by(140, i => 460 + 2 * i).all(y => opacity(tab, 0, y) < 100)
 }
 
 // Takes the eraser along the floor's middle, and doesn't let go.

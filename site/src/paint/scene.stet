@@ -8,11 +8,13 @@ import ./lines { paint_lines }
 import ./salamander { paint_salamander }
 import ./spots { paint_rings }
 
-// `pixel` is the size of one of a label's pixels, in the floor's units.
+// `heading` is the salamander's. `pixel` is the size of one of a label's pixels, in the floor's
+// units.
 pub fn paint_scene(
   pen: CanvasRenderingContext2D,
   show: Show,
   start: Point?,
+  heading: F64,
   tick: Int,
   pixel: F64,
 ) {
@@ -21,7 +23,7 @@ pub fn paint_scene(
   pen.line_join = :round
   paint_lines(pen, show.fuses, tick, start is not none)
   if start is some(place) {
-    paint_salamander(pen, place, 4.0 * F64(tick) / F64(ticks_per_second))
+    paint_salamander(pen, place, heading, 4.0 * F64(tick) / F64(ticks_per_second))
   }
 
   paint_rings(pen, show, pixel)
