@@ -8,6 +8,11 @@ pub const floor_height = 800
 pub data Point { x: Int, y: Int } where 0 <= x <= floor_width and 0 <= y <= floor_height
 pub Point is Json
 
+// It's none if that's off the floor.
+pub fn Point.at(x: Int, y: Int) -> Point? {
+  if 0 <= x <= floor_width and 0 <= y <= floor_height { Point { x, y } } else { none }
+}
+
 // The place on the floor that's closest to a position, which may be outside it.
 pub fn Point.nearest(x: F64, y: F64) -> Point {
   Point {
