@@ -1,6 +1,8 @@
 import ./fire { fuel_as_drawn, ignite }
+import ./keepsake { Keepsake }
 import ./network { Network }
 import ./point { Point }
+import ./sketch { Sketch }
 import ./stroke { Stroke, Thickness }
 import ./weave { weave }
 
@@ -8,6 +10,19 @@ pub fn at(x: Int, y: Int) -> Point { Point { x, y } }
 
 pub fn line(corners: [(Int, Int)], thickness: Thickness = 5) -> Stroke {
   Stroke.through(thickness, corners.map(((x, y)) => at(x, y)))
+}
+
+// Arms of 100 and 400 leave the salamander, and each has a spot.
+pub fn corner() -> Sketch {
+  Sketch {
+    strokes: [line([(300, 300), (300, 200), (700, 200)])],
+    start: at(300, 200),
+    spots: [at(300, 300), at(700, 200)],
+  }
+}
+
+pub fn named(name: Str, sketch: Sketch, is_tuned: Bool = true) -> Keepsake {
+  Keepsake { name, sketch, is_tuned }
 }
 
 // The corners of a scribble that sweeps to and fro in a patch 250 wide.

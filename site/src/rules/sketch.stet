@@ -22,8 +22,8 @@ pub fn Sketch.from_saved(text: Str) -> Sketch? {
 pub fn Sketch.is_tidy(self) -> Bool {
   @strokes.all(stroke => stroke.points.size >= 2)
     and (if @start is some(start) { @has_kindling_at(start) } else { true })
+    and @spots.size <= max_spots  // This comes first, since a link may have any number.
     and @spots.all(spot => @has_kindling_at(spot) and @spots.count(other => other == spot) == 1)
-    and @spots.size <= max_spots
 }
 
 // The point that a press means, if any is within reach: the closest one of the line whose edge is
