@@ -58,6 +58,17 @@ main { display: grid; grid-template-columns: minmax(0, 1fr) 19rem; gap: 1.5rem; 
 .spots ::marker { font-weight: bold }
 .spots .astray { color: var(--frost) }
 
+/* A name shows just as it was typed, however long its words are. */
+.name { white-space: pre-wrap; overflow-wrap: anywhere }
+
+.shelf > header { justify-content: space-between }
+.shelf h2 { margin: 0 }
+.shelf ul { display: grid; gap: 1rem; margin: 0; padding: 0; list-style: none }
+.shelf li { display: grid; grid-template-columns: 5.25rem minmax(0, 1fr); gap: 0.5rem 0.75rem; align-items: center }
+.shelf li .row { grid-column: 1 / -1 }
+.thumbnail { border-radius: 0.35rem; background: #24140d; fill: none; stroke: hsl(38 95% 64%); stroke-linecap: round }
+.thumbnail path { vector-effect: non-scaling-stroke }
+
 @media (max-width: 60rem) {
   .bakery { padding: 0.75rem }
   main { grid-template-columns: minmax(0, 1fr) }

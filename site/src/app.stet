@@ -1,8 +1,10 @@
+import widgets/dialog
 import widgets/toasts
 import ./finale { Finale }
 import ./floor { Floor }
 import ./hand
 import ./rules/patterns { Pattern }
+import ./shelf_card { ShelfCard }
 import ./studio
 import ./toolbar { Toolbar }
 import ./transport { Transport }
@@ -28,8 +30,12 @@ view Page() {
         <Floor/>
         <Transport/>
       </section>
-      <Finale/>
+      <div class="stack">
+        <Finale/>
+        <ShelfCard/>
+      </div>
     </main>
+    <dialog.ConfirmDialog/>
     <toasts.ToastList/>
   </div>
 }

@@ -1,5 +1,5 @@
 import test_tabs { BrowserTab, css, open_tab, wait }
-import ./helpers { drag_through, open_corner, open_with, scale }
+import ./helpers { drag_through, keep_as, open_corner, open_with, scale, summary }
 
 with test_tabs
 
@@ -110,8 +110,6 @@ test "spots on both sides of a narrow candle flare together" {
   // The first spot snaps to (400, 449), which catches at 2.255 s, and the panel rounds that down.
   expect tab.texts(css(".spots li")) == ["In time (2.25 s as drawn)", "In time (2.11 s as drawn)"]
 }
-
-fn summary(tab: BrowserTab) -> Text { tab.texts(css(".summary"))[0] }
 
 test "each picture's button lays it out, and Undo and Redo go between them" {
   set_time_limit(120s)
@@ -251,5 +249,18 @@ test "in a window of any shape, the floor keeps its own, and fits along with its
       // It isn't made to fit by being tiny.
       expect floor.width >= F64(width) / 2.0 or floor.height >= F64(height) / 2.0
     }
+  }
+}
+
+test "the shelf leaves the floor as large and as high as it was without one" {
+  set_time_limit(120s)
+  tab = open_tab("/")
+  for name in ["A", "B", "W".repeat(40)] { keep_as(tab, name) }
+  for (width, floor_width, top) in [(1280, 864.0, 122.0), (390, 366.0, 245.5)] {
+    tab.resize(width, 800)
+    floor = tab.bounding_box(css("#floor"))
+    page_top = tab.bounding_box(css("html")).y
+    expect floor.width >= floor_width and floor.y - page_top <= top
+    expect not tab.overflows_horizontally(css("html"))
   }
 }

@@ -1,4 +1,6 @@
-import test_tabs { BrowserTab, TestColor, css, open_tab }
+import json
+import test_tabs { BrowserTab, TestColor, css, open_blank_tab, open_tab }
+import ./rules/sketch { Sketch }
 
 pub fn scale(tab: BrowserTab) -> F64 { tab.bounding_box(css("#floor")).width / 1200.0 }
 
@@ -49,3 +51,27 @@ pub fn open_tee() -> BrowserTab {
     [(540.0, 100.0), (660.0, 100.0), (600.0, 700.0), (600.0, 100.0), (1000.0, 700.0)],
   )
 }
+
+pub fn open_saved(sketch: Sketch, browser: Str = "tab") -> BrowserTab {
+  tab = open_blank_tab(browser: browser)
+  tab.store(:local, "sketch", json.encode(sketch))
+  tab.visit("/")
+  tab
+}
+
+pub fn summary(tab: BrowserTab) -> Text { tab.texts(css(".summary"))[0] }
+
+pub fn shelf_names(tab: BrowserTab) -> List<Text> { tab.texts(css(".shelf .name")) }
+
+pub fn keep_as(tab: BrowserTab, name: Str) {
+  tab.click("Keep")
+  submit_name(tab, name)
+}
+
+pub fn submit_name(tab: BrowserTab, name: Str) {
+  tab.type("Name", name)
+  tab.click("Keep it")
+}
+
+// Presses a button of the question that's being asked.
+pub fn answer(tab: BrowserTab, button: Str) { tab.click(css("dialog.confirm button", text: button)) }

@@ -1,7 +1,6 @@
 // What a person has made isn't lost.
-import json
 import test_tabs { BrowserTab, css, open_blank_tab, open_tab, wait }
-import ./helpers { drag_through, open_corner }
+import ./helpers { drag_through, open_corner, open_saved }
 import ./rules/helpers as drawing
 
 with test_tabs
@@ -142,13 +141,6 @@ test "150 sweeps across the floor are taken" {
   tab.click("Clear the floor")
   scribble(tab, List.filled_by(151, i => (50 + 1100 * (i % 2), 100 + 4 * i)))
   expect report(tab)[0] == "The oven floor, with 1 line of kindling"
-}
-
-fn open_saved(sketch: Sketch) -> BrowserTab {
-  tab = open_blank_tab()
-  tab.store(:local, "sketch", json.encode(sketch))
-  tab.visit("/")
-  tab
 }
 
 // gesture.tests does this with 900 sweeps, which take longer to open than a test's tab will wait.

@@ -1,5 +1,5 @@
 // What a press, a drag and a release do to the sketch.
-import ./load { is_too_much }
+import ./load { is_too_much, too_much_kindling }
 import ./point { Point }
 import ./sketch { Sketch, max_spots }
 import ./stroke { Stroke }
@@ -46,8 +46,7 @@ pub fn Gesture.finish(self, before: Sketch, reach: Int) -> Outcome {
 
   match self {
     :drawing(path) if path.points.size < 2 => :refused("Drag to draw a line.")
-    :drawing(path) if is_too_much(before.strokes + [path]) =>
-      :refused("That's too much kindling. Erase some first.")
+    :drawing(path) if is_too_much(before.strokes + [path]) => :refused(too_much_kindling)
     :drawing(path) => :changed(Sketch { ..before, strokes: before.strokes + [path] })
     :erasing(path) => :changed(erase(before, path, eraser_radius(reach)))
     :placing_start(place) => {

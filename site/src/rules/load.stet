@@ -6,6 +6,8 @@ import ./stroke { Stroke, longest_step }
 // README.md has the time that the slowest such floor takes to open.
 const most_load = 40_000_000
 
+pub const too_much_kindling = "That's too much kindling. Erase some first."
+
 pub fn is_too_much(strokes: [Stroke]) -> Bool { load_of(strokes) > most_load }
 
 // The floor is ruled into squares this wide, and a segment belongs to the one that it ends in.

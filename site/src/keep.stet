@@ -1,0 +1,55 @@
+// The Keep button, and its question.
+import widgets/dialog
+import widgets/toasts
+import ./rules/keepsake { Keepsake }
+import ./rules/load { is_too_much, too_much_kindling }
+import ./rules/name { refusal_of, trimmed }
+import ./shelf
+import ./studio
+
+pub view KeepButton() {
+  // It's what was on the screen at the press, whatever another tab does while it's being named.
+  var unnamed: Keepsake? = none
+
+  fn begin() {
+    if is_too_much(studio.sketch.strokes) { return toasts.show(too_much_kindling) }
+    @unnamed = Keepsake { name: "", sketch: studio.sketch, is_tuned: studio.is_tuned }
+  }
+
+  <button disabled={studio.sketch.strokes.is_empty()} on.click={begin()}>"Keep"</button>
+  if @unnamed is some(show) { <NameDialog show={show} on.close={@unnamed = none}/> }
+}
+
+view NameDialog(show: Keepsake, on.close) {
+  var typed: Text = show.name
+  var refusal: Text? = none
+
+  fn submit() {
+    name = trimmed(@typed)
+    @refusal = refusal_of(name)
+    if @refusal is not none { return }
+    match await shelf.keep(Keepsake { ..show, name }) {
+      :done => {
+        toasts.show("It's on your shelf.", kind: :success)
+        await on.close()
+      }
+      :declined => {}
+      :no_room => @refusal = "There's no room to keep it."
+    }
+  }
+
+  <dialog.Dialog aria-labelledby="keep-title" on.close={on.close()}>
+    <form on.submit={await submit()}>
+      <h2 id="keep-title">"Keep this show"</h2>
+      <label>
+        "Name"
+        <input autofocus autocomplete="off" dir="auto" value={edit @typed}/>
+      </label>
+      if @refusal is some(refusal) { <p class="danger" role="alert">{refusal}</p> }
+      <footer>
+        <button type="button" on.click={on.close()}>"Cancel"</button>
+        <button class="primary">"Keep it"</button>
+      </footer>
+    </form>
+  </dialog.Dialog>
+}

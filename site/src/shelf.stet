@@ -1,0 +1,50 @@
+// The shows that have been kept. Each has a key of its own, so that tabs can't undo each other's
+// work.
+import page
+import storage
+import widgets/dialog
+import ./rules/keepsake { Keepsake }
+import ./rules/kept { Kept, last_kept_first, next_turn }
+
+// Unlike `:local`, this area outlasts a crash of the browser.
+const area = page.StorageArea.unsent
+const prefix = "show/"
+
+pub var shows = read_shows()
+
+live other_tabs = storage.watch(prefix, on.outside_change: @shows = read_shows())
+
+fn read_shows() -> List<Kept> {
+  last_kept_first(Storage.keys(area).filter_map(key => read_show(try key.strip_prefix(prefix))))
+}
+
+fn read_show(name: Str) -> Kept? { Kept.from_saved(name, try Storage.get(area, prefix + name)) }
+
+pub type Keeping = done | declined | no_room
+
+pub fn keep(show: Keepsake) -> Keeping {
+  if not await may_change(show.name, "Replace") { return :declined }
+  kept = Kept { turn: next_turn(read_shows()), show }
+  if write(show.name, kept.to_saved()) { :done } else { :no_room }
+}
+
+// It goes by what's stored, which this tab may not have heard of. A yes only counts for the show
+// that was there when the question was asked.
+fn may_change(name: Str, verb: Str) -> Bool {
+  var detail = "The show that's on the shelf will be lost."
+  loop {
+    asked_about = read_show(name) else return true
+    if not await dialog.confirm("{verb} “{name}”?", detail, accept: verb, is_destructive: true) {
+      return false
+    }
+
+    if read_show(name) == asked_about { return true }
+    detail = "Another tab has just kept a show by this name. It will be lost."
+  }
+}
+
+fn write(name: Str, text: Str?) -> Bool {
+  is_written = Storage.set(area, prefix + name, text)
+  @shows = read_shows()
+  is_written
+}

@@ -1,0 +1,113 @@
+import test_tabs { BrowserTab, css, open_tab, role, wait }
+import ./helpers { answer, keep_as, open_saved, shelf_names, submit_name }
+import ./rules/helpers as drawing
+import ./rules/patterns { Pattern }
+import ./rules/sketch { Sketch }
+
+with test_tabs
+
+fn stored(tab: BrowserTab, name: Str) -> Keepsake? {
+  Kept.from_saved(name, try tab.stored(:unsent, "show/{name}"))?.show
+}
+
+test "a name is checked, and one that's taken is only replaced after a yes" {
+  set_time_limit(120s)
+  tab = open_saved(drawing.corner())
+  keep_as(tab, "  Corner ")
+  tab.click("Birthday cake")
+  keep_as(tab, "   ")
+  expect tab.is_visible("Give it a name.")
+  submit_name(tab, "a".repeat(41))
+  expect tab.is_visible("A name has at most 40 characters.") and shelf_names(tab) == ["Corner"]
+  submit_name(tab, "a".repeat(40))
+  keep_as(tab, "corner")
+  expect tab.count(css("dialog")) == 0 and shelf_names(tab) == ["corner", "a".repeat(40), "Corner"]
+
+  keep_as(tab, "Corner")
+  expect tab.is_visible("Replace “Corner”?")
+  answer(tab, "Cancel")
+  expect stored(tab, "Corner") == drawing.named("Corner", drawing.corner())
+  expect shelf_names(tab) == ["corner", "a".repeat(40), "Corner"]
+  tab.click("Keep it")
+  answer(tab, "Replace")
+  expect stored(tab, "Corner") == drawing.named("Corner", Pattern.cake.sketch())
+  expect shelf_names(tab) == ["Corner", "corner", "a".repeat(40)]
+
+  keep_as(tab, "Zoë <b>7</b> 🎂")
+  tab.reload()
+  expect shelf_names(tab) == ["Zoë <b>7</b> 🎂", "Corner", "corner", "a".repeat(40)]
+}
+
+test "a bare floor can't be kept, but one line can, and the shelf has its picture" {
+  set_time_limit(120s)
+  tab = open_saved(Sketch {
+    strokes: [drawing.line([(5, 5), (25, 5)]), drawing.line([(0, 9), (0, 0)])],
+  })
+
+  keep_as(tab, "Lines")
+  expect tab.attribute(css(".thumbnail path"), "d") == "M5,5 15,5 25,5M0,9 0,0"
+  tab.click("Clear the floor")
+  expect tab.is_disabled("Keep")
+}
+
+test "a floor that's over the limit isn't kept" {
+  set_time_limit(120s)
+  tab = open_saved(Sketch { strokes: [drawing.line(drawing.sweeps(250))] })
+  tab.click("Keep")
+  expect tab.is_visible("That's too much kindling. Erase some first.")
+  expect tab.count(css("dialog")) == 0 and tab.stored_keys(:unsent).is_empty()
+}
+
+test "tabs share the shelf, and neither a full store nor a damaged show harms the rest" {
+  set_time_limit(120s)
+  (first, second) = (open_tab("/"), open_tab("/"))
+  keep_as(first, "A")
+  second.click("Rosette tart")
+  keep_as(second, "B")
+  wait(1s)
+  expect shelf_names(first) == ["B", "A"] and shelf_names(second) == ["B", "A"]
+
+  second.set_storage_full(true)
+  keep_as(second, "A")
+  answer(second, "Replace")
+  expect second.is_visible("There's no room to keep it.") and shelf_names(second) == ["B", "A"]
+  expect stored(second, "A") == drawing.named("A", Pattern.cake.sketch())
+
+  second.set_storage_full(false)
+  second.store(:unsent, "show/B", (second.stored(:unsent, "show/B") else "").replace("uk", "ku"))
+  second.reload()
+  wait(1s)
+  expect shelf_names(second) == ["A"]
+  keep_as(second, "C")
+  keep_as(second, "B")
+  expect shelf_names(second) == ["B", "C", "A"]
+}
+
+test "a show that this tab hasn't heard of is still asked about, and counts in the order" {
+  set_time_limit(120s)
+  tab = open_tab("/")
+  unheard = Kept { turn: 7, show: drawing.named("B", drawing.corner()) }
+  tab.store(:unsent, "show/B", unheard.to_saved(), is_heard: false)
+  keep_as(tab, "B")
+  answer(tab, "Cancel")
+  submit_name(tab, "C")
+  expect shelf_names(tab) == ["C", "B"] and stored(tab, "B") == unheard.show
+}
+
+test "a yes doesn't count for a show that another tab kept while the question was open" {
+  set_time_limit(120s)
+  (first, second) = (open_tab("/"), open_tab("/"))
+  keep_as(first, "A")
+  keep_as(first, "A")
+  second.click("Rosette tart")
+  keep_as(second, "A")
+  answer(second, "Replace")
+  wait(1s)
+  answer(first, "Replace")
+  expect first.is_visible("Another tab has just kept a show by this name. It will be lost.")
+  expect stored(first, "A")?.sketch == Pattern.tart.sketch()
+
+  // What's kept is the cake, which was on the floor when Keep was pressed.
+  answer(first, "Replace")
+  expect stored(first, "A")?.sketch == Pattern.cake.sketch()
+}

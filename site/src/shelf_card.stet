@@ -1,0 +1,35 @@
+// The list of kept shows.
+import ./keep { KeepButton }
+import ./rules/keepsake { Keepsake }
+import ./rules/point { floor_height, floor_width }
+import ./rules/stroke { Stroke }
+import ./shelf
+
+pub view ShelfCard() {
+  <section class="shelf card stack" aria-labelledby="shelf-title" tabindex="-1">
+    <header class="row">
+      <h2 id="shelf-title">"The shelf"</h2>
+      <KeepButton/>
+    </header>
+    if shelf.shows.is_empty() {
+      <p class="muted">"Keep a show here, to open it again or send it as a link."</p>
+    } else {
+      <ul>
+        for kept in shelf.shows key kept.show.name { <ShelfRow show={kept.show}/> }
+      </ul>
+    }
+  </section>
+}
+
+view ShelfRow(show: Keepsake) {
+  <li>
+    <svg class="thumbnail" viewBox="0 0 {floor_width} {floor_height}" aria-hidden="true">
+      <path d={outline(show.sketch.strokes)}/>
+    </svg>
+    <strong class="name" dir="auto">{show.name}</strong>
+  </li>
+}
+
+fn outline(strokes: [Stroke]) -> Text {
+  strokes.map(stroke => "M" + stroke.points.map(it => "{it.x},{it.y}").join(" ")).join("")
+}
