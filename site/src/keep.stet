@@ -29,10 +29,7 @@ view NameDialog(show: Keepsake, on.close) {
     @refusal = refusal_of(name)
     if @refusal is not none { return }
     match await shelf.keep(Keepsake { ..show, name }) {
-      :done => {
-        toasts.show("It's on your shelf.", kind: :success)
-        await on.close()
-      }
+      :done => await on.close()
       :declined => {}
       :no_room => @refusal = "There's no room to keep it."
     }

@@ -1,5 +1,7 @@
-import test_tabs { BrowserTab, css, open_tab, role, wait }
-import ./helpers { answer, keep_as, open_saved, shelf_names, submit_name }
+import test_tabs { BrowserTab, css, in_row, open_tab, wait }
+import ./helpers {
+  answer, drag_through, keep_as, open_saved, open_with, shelf_names, submit_name, summary,
+}
 import ./rules/helpers as drawing
 import ./rules/patterns { Pattern }
 import ./rules/sketch { Sketch }
@@ -8,6 +10,65 @@ with test_tabs
 
 fn stored(tab: BrowserTab, name: Str) -> Keepsake? {
   Kept.from_saved(name, try tab.stored(:unsent, "show/{name}"))?.show
+}
+
+fn floor_of(tab: BrowserTab) -> Sketch? { Sketch.from_saved(try tab.stored(:local, "sketch")) }
+
+test "a kept show outlasts a reload, opens as one step, and isn't changed by later drawing" {
+  set_time_limit(120s)
+  corners = [(300.0, 300.0), (300.0, 200.0), (700.0, 200.0)]
+  tab = open_with([corners], corners[1], [corners[0], corners[2]])
+  tab.click("Tune the thickness")
+  keep_as(tab, "  Corner ")
+  tab.click("Rosette tart")
+  tab.reload()
+  expect shelf_names(tab) == ["Corner"] and tab.is_checked("Tune the thickness")
+  tab.click("Open")
+  expect not tab.is_checked("Tune the thickness")
+  expect summary(tab) == "1 of 2 spots will flare at 2.00 s."
+  expect tab.texts(css(".spots li"))[0] == "1.50 s early."
+  tab.click("Undo")
+  expect floor_of(tab) == Pattern.tart.sketch() and tab.is_disabled("Undo")
+  expect not tab.is_checked("Tune the thickness")
+  tab.click("Redo")
+  tab.click("Erase")
+  drag_through(tab, [(500.0, 200.0)])
+  expect floor_of(tab) == Sketch {}
+  tab.click("Open")
+  expect floor_of(tab) == drawing.corner()
+}
+
+test "Remove asks first, takes only its show, and leaves the floor alone" {
+  set_time_limit(120s)
+  (tab, other) = (open_saved(drawing.corner()), open_tab("/"))
+  for name in ["A", "B"] { keep_as(tab, name) }
+  tab.click(in_row("A", "Remove"))
+  expect tab.is_visible("Remove “A”?")
+  answer(tab, "Cancel")
+  expect shelf_names(tab) == ["B", "A"]
+  tab.click(in_row("A", "Remove"))
+  answer(tab, "Remove")
+  wait(1s)
+  expect shelf_names(tab) == ["B"] and shelf_names(other) == ["B"]
+  expect floor_of(tab) == drawing.corner() and tab.is_disabled("Undo")
+
+  // It makes room when there's none.
+  tab.set_storage_full(true)
+  tab.click("Remove")
+  answer(tab, "Remove")
+  tab.reload()
+  wait(1s)
+  expect shelf_names(tab).is_empty()
+}
+
+test "on a phone, Open brings the floor into view" {
+  set_time_limit(120s)
+  tab = open_tab("/")
+  tab.resize(390, 800)
+  keep_as(tab, "Cake")
+  tab.click("Open")
+  wait(1s)
+  expect tab.bounding_box(css("#floor")).y >= -1.0
 }
 
 test "a name is checked, and one that's taken is only replaced after a yes" {
@@ -32,6 +93,10 @@ test "a name is checked, and one that's taken is only replaced after a yes" {
   answer(tab, "Replace")
   expect stored(tab, "Corner") == drawing.named("Corner", Pattern.cake.sketch())
   expect shelf_names(tab) == ["Corner", "corner", "a".repeat(40)]
+
+  tab.click("Rosette tart")
+  tab.click(in_row("Corner", "Open"))
+  expect summary(tab) == "5 of 5 spots will flare at 5.84 s."
 
   keep_as(tab, "Zoë <b>7</b> 🎂")
   tab.reload()
@@ -78,6 +143,8 @@ test "tabs share the shelf, and neither a full store nor a damaged show harms th
   second.reload()
   wait(1s)
   expect shelf_names(second) == ["A"]
+  second.click("Open")
+  expect summary(second) == "5 of 5 spots will flare at 5.84 s."
   keep_as(second, "C")
   keep_as(second, "B")
   expect shelf_names(second) == ["B", "C", "A"]

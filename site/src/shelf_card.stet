@@ -4,6 +4,7 @@ import ./rules/keepsake { Keepsake }
 import ./rules/point { floor_height, floor_width }
 import ./rules/stroke { Stroke }
 import ./shelf
+import ./studio
 
 pub view ShelfCard() {
   <section class="shelf card stack" aria-labelledby="shelf-title" tabindex="-1">
@@ -27,7 +28,17 @@ view ShelfRow(show: Keepsake) {
       <path d={outline(show.sketch.strokes)}/>
     </svg>
     <strong class="name" dir="auto">{show.name}</strong>
+    <div class="row" role="group" aria-label={show.name}>
+      <button class="small" on.click={open(show)}>"Open"</button>
+      <button class="small ghost end" on.click={await shelf.remove(show.name)}>"Remove"</button>
+    </div>
   </li>
+}
+
+// On a phone, the shelf is far below the floor.
+fn open(show: Keepsake) {
+  studio.open(show)
+  Window.scroll_into_view("floor")
 }
 
 fn outline(strokes: [Stroke]) -> Text {

@@ -1,6 +1,7 @@
 // The sketch that's on the floor, its history, and the show that follows from it.
 import storage
 import extra/undo { History }
+import ./rules/keepsake { Keepsake }
 import ./rules/patterns { Pattern }
 import ./rules/show { Show }
 import ./rules/sketch { Sketch }
@@ -32,6 +33,11 @@ fn follow_other_tab() { change_to(@saved.value) }
 pub fn change_to(next: Sketch) {
   if next != @sketch { @history.record(@sketch) }
   @sketch = next
+}
+
+pub fn open(show: Keepsake) {
+  change_to(show.sketch)
+  @is_tuned = show.is_tuned
 }
 
 pub fn step_back() { @history.undo(edit @sketch) }
