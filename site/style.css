@@ -23,6 +23,7 @@ html, body { background: #120b08 }
 .bakery > header { display: flex; flex-wrap: wrap; gap: 0.5rem 1rem; align-items: center; justify-content: space-between; margin-bottom: 0.75rem }
 h1 { margin: 0; color: var(--gold); font-size: clamp(1.3rem, 5vw, 1.75rem); text-shadow: 0 0 1.5rem #f2601a99 }
 hgroup p { margin: 0 }
+.refusal strong { margin-inline-end: 0.75rem; padding: 0.15rem 0.5rem; border-radius: 0.35rem; background: var(--frost); color: #120b08 }
 
 main { display: grid; grid-template-columns: minmax(0, 1fr) 19rem; gap: 1.5rem; align-items: start }
 .oven { display: grid; grid-template-columns: minmax(0, 1fr); gap: 0.75rem }
@@ -41,6 +42,8 @@ main { display: grid; grid-template-columns: minmax(0, 1fr) 19rem; gap: 1.5rem; 
   touch-action: none;
   user-select: none;
 }
+
+.visiting #floor { cursor: auto; touch-action: auto }
 
 .transport { display: flex; flex-wrap: wrap; gap: 0.5rem; align-items: center }
 .transport .primary { min-width: 8.25rem }

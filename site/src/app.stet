@@ -8,34 +8,47 @@ import ./shelf_card { ShelfCard }
 import ./studio
 import ./toolbar { Toolbar }
 import ./transport { Transport }
+import ./visit
+import ./visit_header { VisitHeader }
 
 view Page() {
-  <div class="bakery dark" on.keydown.escape={hand.cancel()}>
-    <header>
-      <hgroup>
-        <h1>"The Salamander’s Ember Trail"</h1>
-        <p>"Draw in kindling, mark a few spots, and watch them flare together."</p>
-      </hgroup>
-      <div class="row" role="group" aria-label="Pictures to start from">
-        for pattern in Pattern.all {
-          <button class="small" on.click={studio.change_to(pattern.sketch())}>
-            {pattern.title}
-          </button>
-        }
-      </div>
-    </header>
+  <div class="bakery dark" class.visiting={visit.is_on} on.keydown.escape={hand.cancel()}>
+    if visit.show is some(show) { <VisitHeader show={show} key={visit.link}/> } else { <Header/> }
     <main>
       <section class="oven" aria-label="Oven">
-        <Toolbar/>
+        if not visit.is_on { <Toolbar/> }
         <Floor/>
         <Transport/>
       </section>
       <div class="stack">
         <Finale/>
-        <ShelfCard/>
+        if not visit.is_on { <ShelfCard/> }
       </div>
     </main>
     <dialog.ConfirmDialog/>
     <toasts.ToastList/>
   </div>
+}
+
+view Header() {
+  <header>
+    <hgroup>
+      <h1>"The Salamander’s Ember Trail"</h1>
+      if visit.refusal is some(reason) {
+        <p class="refusal">
+          <strong role="alert">{reason}</strong>
+          <button class="link" on.click={visit.drop_link()}>"Dismiss"</button>
+        </p>
+      } else {
+        <p>"Draw in kindling, mark a few spots, and watch them flare together."</p>
+      }
+    </hgroup>
+    <div class="row" role="group" aria-label="Pictures to start from">
+      for pattern in Pattern.all {
+        <button class="small" on.click={studio.change_to(pattern.sketch())}>
+          {pattern.title}
+        </button>
+      }
+    </div>
+  </header>
 }

@@ -10,17 +10,17 @@ import ./playback
 import ./posture { heading_on }
 import ./rules/gesture { eraser_radius }
 import ./rules/point { floor_height, floor_width }
-import ./studio
+import ./stage
 
 // How wide the canvas is on the page, in pixels.
 var shown_width = 0
 
 live pixel = pixel_for(@shown_width)
-live labels = labels_for(studio.planned, @pixel)
-live heading = heading_on(studio.sketch)
+live labels = labels_for(stage.planned, @pixel)
+live heading = heading_on(stage.sketch)
 
 task repaint {
-  restart on @shown_width, studio.planned, studio.sketch, playback.tick, hand.held
+  restart on @shown_width, stage.planned, stage.sketch, playback.tick, hand.held
 
   if @shown_width > 0 { paint(document.element("canvas#floor")) }
 }
@@ -36,11 +36,11 @@ fn paint(canvas: HTMLCanvasElement) {
   pen = canvas.get_context("2d") else return
   pen.reset_transform()
   pen.scale(F64(width) / F64(floor_width), F64(height) / F64(floor_height))
-  paint_scene(pen, studio.planned, studio.sketch.start, @heading, playback.tick, @pixel)
+  paint_scene(pen, stage.planned, stage.sketch.start, @heading, playback.tick, @pixel)
   paint_gesture(pen)
 
   // They come last, so that nothing can hide them.
-  paint_labels(pen, studio.planned, @labels, playback.tick, @pixel)
+  paint_labels(pen, stage.planned, @labels, playback.tick, @pixel)
 }
 
 fn paint_gesture(pen: CanvasRenderingContext2D) {
@@ -73,7 +73,7 @@ pub view Floor() {
     width={floor_width}
     height={floor_height}
     role="img"
-    aria-label="The oven floor, with {studio.sketch.strokes.size.with_noun("line", "lines")} of kindling"
+    aria-label="The oven floor, with {stage.sketch.strokes.size.with_noun("line", "lines")} of kindling"
     on.pointerdown={hand.press(event)}
     on.pointermove={hand.drag(event)}
     on.pointerup={hand.release(event)}

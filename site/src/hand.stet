@@ -5,6 +5,7 @@ import ./rules/gesture { Gesture }
 import ./rules/point { Point, floor_height, floor_width }
 import ./rules/stroke { Stroke, Thickness }
 import ./studio
+import ./visit
 
 pub table Tool | label: Str   | hint: Str {
   draw         | "Draw"       | "Drag to lay kindling. Fire runs faster on thin lines, and splits where they cross."
@@ -35,11 +36,18 @@ pub fn choose_thickness(next: Thickness) {
 
 pub fn cancel() { @held = none }
 
+task let_go_for_a_visit {
+  run while visit.is_on
+
+  cancel()
+}
+
 pub fn lose(event: PointerEvent) {
   if event.id == @pointer_id { cancel() }
 }
 
 pub fn press(event: PointerEvent) {
+  if visit.is_on { return }
   if event.button != 0 or (@held is not none and event.id != @pointer_id) { return }
   playback.seek(0)
   place = place_of(event)

@@ -59,6 +59,9 @@ pub fn open_saved(sketch: Sketch, browser: Str = "tab") -> BrowserTab {
   tab
 }
 
+// The person's own floor, as it's saved.
+pub fn floor_of(tab: BrowserTab) -> Sketch? { Sketch.from_saved(try tab.stored(:local, "sketch")) }
+
 pub fn summary(tab: BrowserTab) -> Text { tab.texts(css(".summary"))[0] }
 
 pub fn shelf_names(tab: BrowserTab) -> List<Text> { tab.texts(css(".shelf .name")) }

@@ -5,18 +5,19 @@ import ./rules/keepsake { Keepsake }
 import ./rules/load { is_too_much, too_much_kindling }
 import ./rules/name { refusal_of, trimmed }
 import ./shelf
-import ./studio
+import ./stage
+import ./visit
 
 pub view KeepButton() {
   // It's what was on the screen at the press, whatever another tab does while it's being named.
   var unnamed: Keepsake? = none
 
   fn begin() {
-    if is_too_much(studio.sketch.strokes) { return toasts.show(too_much_kindling) }
-    @unnamed = Keepsake { name: "", sketch: studio.sketch, is_tuned: studio.is_tuned }
+    if is_too_much(stage.sketch.strokes) { return toasts.show(too_much_kindling) }
+    @unnamed = Keepsake { name: visit.show?.name else "", sketch: stage.sketch, is_tuned: stage.is_tuned }
   }
 
-  <button disabled={studio.sketch.strokes.is_empty()} on.click={begin()}>"Keep"</button>
+  <button disabled={stage.sketch.strokes.is_empty()} on.click={begin()}>"Keep"</button>
   if @unnamed is some(show) { <NameDialog show={show} on.close={@unnamed = none}/> }
 }
 
@@ -29,7 +30,11 @@ view NameDialog(show: Keepsake, on.close) {
     @refusal = refusal_of(name)
     if @refusal is not none { return }
     match await shelf.keep(Keepsake { ..show, name }) {
-      :done => await on.close()
+      :done => {
+        // A visit doesn't show the shelf.
+        if visit.is_on { toasts.show("It's on your shelf.", kind: :success) }
+        await on.close()
+      }
       :declined => {}
       :no_room => @refusal = "There's no room to keep it."
     }

@@ -1,6 +1,7 @@
 // Which moment of the show is on the screen.
 import ./rules/show { ticks_per_second }
-import ./studio
+import ./stage
+import ./visit
 
 // After the last flame, the flares fade and the embers cool.
 const afterglow = 5 * ticks_per_second / 2
@@ -11,7 +12,7 @@ pub const ticks_per_notch = ticks_per_second / 100
 pub var tick = 0
 pub var is_playing = false
 
-live last_flame = studio.planned.last_tick()
+live last_flame = stage.planned.last_tick()
 pub live can_play = @last_flame > 0
 
 pub live end = if @can_play {
@@ -47,7 +48,7 @@ task play {
 }
 
 task rewind_when_the_show_changes {
-  restart on studio.sketch, studio.is_tuned
+  restart on stage.sketch, stage.is_tuned, visit.link
 
   seek(0)
 }

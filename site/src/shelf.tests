@@ -1,6 +1,6 @@
 import test_tabs { BrowserTab, css, in_row, open_tab, wait }
 import ./helpers {
-  answer, drag_through, keep_as, open_saved, open_with, shelf_names, submit_name, summary,
+  answer, drag_through, floor_of, keep_as, open_saved, open_with, shelf_names, submit_name, summary,
 }
 import ./rules/helpers as drawing
 import ./rules/patterns { Pattern }
@@ -11,8 +11,6 @@ with test_tabs
 fn stored(tab: BrowserTab, name: Str) -> Keepsake? {
   Kept.from_saved(name, try tab.stored(:unsent, "show/{name}"))?.show
 }
-
-fn floor_of(tab: BrowserTab) -> Sketch? { Sketch.from_saved(try tab.stored(:local, "sketch")) }
 
 test "a kept show outlasts a reload, opens as one step, and isn't changed by later drawing" {
   set_time_limit(120s)

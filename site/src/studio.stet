@@ -1,11 +1,9 @@
-// The sketch that's on the floor, its history, and the show that follows from it.
+// The person's own floor, with its history and its tuning switch.
 import storage
 import extra/undo { History }
 import ./rules/keepsake { Keepsake }
 import ./rules/patterns { Pattern }
-import ./rules/show { Show }
 import ./rules/sketch { Sketch }
-import ./rules/weave { weave }
 
 live saved = storage.slot(
   "sketch",
@@ -17,9 +15,6 @@ live saved = storage.slot(
 pub var sketch: Sketch = @saved.value
 pub var history = History<Sketch>.new(max_steps: 100)
 pub var is_tuned = true
-
-live network = weave(@sketch.strokes)
-pub live planned = Show(@network, @sketch.start, @sketch.spots, @is_tuned)
 
 task save {
   restart on @sketch

@@ -1,7 +1,7 @@
 // The play button and the timeline.
 import icons { Icon }
 import ./playback { ticks_per_notch }
-import ./studio
+import ./stage
 import ./wording { seconds }
 
 pub view Transport() {
@@ -45,10 +45,10 @@ pub view Transport() {
 
 view FlareMarks() {
   <div class="marks" aria-hidden="true">
-    for i, flare in studio.planned.flares key i {
+    for i, flare in stage.planned.flares key i {
       tick = flare.tick else continue
       <span
-        class.astray={studio.planned.timing(flare) != :in_time}
+        class.astray={stage.planned.timing(flare) != :in_time}
         style.left="{(100.0 * F64(tick) / F64(playback.end)).round_to(1)}%"
       ></span>
     }
