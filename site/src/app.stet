@@ -1,5 +1,6 @@
 import widgets/dialog
 import widgets/toasts
+import ./copy_link { BrowserCopier, Copier }
 import ./finale { Finale }
 import ./floor { Floor }
 import ./hand
@@ -10,6 +11,8 @@ import ./toolbar { Toolbar }
 import ./transport { Transport }
 import ./visit
 import ./visit_header { VisitHeader }
+
+with Copier = BrowserCopier {}
 
 view Page() {
   <div class="bakery dark" class.visiting={visit.is_on} on.keydown.escape={hand.cancel()}>

@@ -1,4 +1,5 @@
 // The list of kept shows.
+import ./copy_link { CopyLinkButton }
 import ./keep { KeepButton }
 import ./rules/keepsake { Keepsake }
 import ./rules/point { floor_height, floor_width }
@@ -30,6 +31,7 @@ view ShelfRow(show: Keepsake) {
     <strong class="name" dir="auto">{show.name}</strong>
     <div class="row" role="group" aria-label={show.name}>
       <button class="small" on.click={open(show)}>"Open"</button>
+      <CopyLinkButton show={show}/>
       <button class="small ghost end" on.click={await shelf.remove(show.name)}>"Remove"</button>
     </div>
   </li>
