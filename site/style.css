@@ -62,13 +62,13 @@ main { display: grid; grid-template-columns: minmax(0, 1fr) 19rem; gap: 1.5rem; 
 .spots .astray { color: var(--frost) }
 
 /* A name shows just as it was typed, however long its words are. */
-.name { white-space: pre-wrap; overflow-wrap: anywhere }
+.name, dialog.confirm { white-space: pre-wrap; overflow-wrap: anywhere }
 
-.shelf > header { justify-content: space-between }
+.shelf > header { justify-content: space-between; margin: 0 }
 .shelf h2 { margin: 0 }
 .shelf ul { display: grid; gap: 1rem; margin: 0; padding: 0; list-style: none }
 .shelf li { display: grid; grid-template-columns: 5.25rem minmax(0, 1fr); gap: 0.5rem 0.75rem; align-items: center }
-.shelf li .row { grid-column: 1 / -1 }
+.shelf li .row { grid-column: 1 / -1; gap: 0.3rem }
 .thumbnail { border-radius: 0.35rem; background: #24140d; fill: none; stroke: hsl(38 95% 64%); stroke-linecap: round }
 .thumbnail path { vector-effect: non-scaling-stroke }
 
@@ -80,4 +80,12 @@ main { display: grid; grid-template-columns: minmax(0, 1fr) 19rem; gap: 1.5rem; 
 @media (max-width: 40rem) {
   .bakery { --transport-height: 7.5rem }
   .timeline { order: 1; flex-basis: 100%; margin-top: 0.5rem }
+}
+
+/* A visit in a short window has its name and buttons beside the floor, and not above it. */
+@media (orientation: landscape) and (max-width: 60rem), (orientation: landscape) and (max-height: 36rem) {
+  .visiting { display: grid; grid-template: auto 1fr / minmax(0, 1fr) min(19rem, 35%); column-gap: 1.5rem; align-items: start }
+  .visiting main { display: contents }
+  .visiting .oven { grid-area: 1 / 1 / span 2 }
+  .visiting #floor { max-width: calc((100svh - var(--transport-height) - 1.5rem) * 1.5) }
 }

@@ -1,3 +1,4 @@
+import browser
 import widgets/dialog
 import widgets/toasts
 import ./copy_link { BrowserCopier, Copier }
@@ -13,6 +14,13 @@ import ./visit
 import ./visit_header { VisitHeader }
 
 with Copier = BrowserCopier {}
+
+// A link may be pasted while the page is scrolled, and its name or its refusal is at the top.
+task scroll_up_for_a_link {
+  restart on visit.link
+
+  if not visit.link.is_empty() { window.scroll_to(0, 0) }
+}
 
 view Page() {
   <div class="bakery dark" class.visiting={visit.is_on} on.keydown.escape={hand.cancel()}>

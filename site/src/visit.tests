@@ -165,3 +165,39 @@ test "a bad link starts no visit and says why, and a bare # says nothing" {
   bare = open_tab("/#")
   expect summary(bare) == wheat_summary and bare.count(css(".refusal, .toast")) == 0
 }
+
+fn is_in_window(tab: BrowserTab, target: Str, width: Int, height: Int) -> Bool {
+  box = tab.bounding_box(target)
+  box.x >= 0.0
+    and box.x + box.width <= F64(width)
+    and box.y >= 0.0
+    and box.y + box.height <= F64(height)
+}
+
+test "a visit shows its name, the whole floor and Light it without scrolling" {
+  set_time_limit(120s)
+  name = each("W".repeat(40), "🎂".repeat(40))
+  tab = open_tab(address_of(drawing.named(name, Pattern.cake.sketch())))
+  for (width, height) in [
+    (390, 800), (844, 390), (320, 568), (568, 320), (1000, 400), (1280, 800),
+  ] {
+    tab.resize(width, height)
+    expect [css("h1"), css("#floor"), "Light it"].all(it => is_in_window(tab, it, width, height))
+    expect not tab.overflows_horizontally(css("html"))
+
+    // It isn't made to fit by being tiny.
+    floor = tab.bounding_box(css("#floor"))
+    expect floor.width >= F64(width) / 2.0 or floor.height >= F64(height) / 2.0
+  }
+}
+
+test "a link that's pasted while the shelf is in view shows the visit from its top" {
+  set_time_limit(120s)
+  tab = open_tab("/")
+  tab.resize(844, 390)
+  keep_as(tab, "Cake")
+  expect not is_in_window(tab, css("h1"), 844, 390)
+  tab.visit(address_of(drawing.named("Cake", Pattern.cake.sketch())))
+  wait(1s)
+  expect [css("h1"), css("#floor"), "Light it"].all(it => is_in_window(tab, it, 844, 390))
+}
