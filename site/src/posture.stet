@@ -5,7 +5,7 @@ import ./paint/brush { Vector }
 import ./rules/point { Point, floor_height, floor_width }
 import ./rules/segment { Segment, segments_of }
 import ./rules/sketch { Sketch }
-import ./rules/stroke { longest_step, thickest }
+import ./rules/stroke { thickest }
 
 // How wide it is on each side of its spine, from nose to tail.
 pub const girths: List<F64> = [
@@ -58,8 +58,11 @@ fn leg(hip: Vector, side: F64, stride: F64) -> List<Limb> {
 // it has room to wriggle. That goes by the thickest lines, so that tuning doesn't turn it.
 pub fn heading_on(sketch: Sketch) -> F64 {
   nose = sketch.start else return 0.0
-  drawn = segments_of(sketch.strokes).filter(it => it.from.is_within(farthest_reach, nose))
-  thickened = drawn.map(it => Segment { ..it, thickness: thickest })
+  near = segments_of(sketch.strokes).filter(it => it.from.is_within(farthest_reach, nose))
+  drawn = grid_of(near)
+  thickened = grid_of(near.map(it => Segment { ..it, thickness: thickest }))
+  at_rest = patches_at(0.0).filter(patch => not patch.is_head())
+  wriggling = List.filled_by(8, i => F64(i) * tau / 8.0).flat_map(patches_at)
   best_at_rest = least_troubled(headings, heading => trouble(at_rest, nose, heading, drawn))
   least_troubled(best_at_rest, heading => trouble(wriggling, nose, heading, thickened))[0]
 }
@@ -88,11 +91,8 @@ fn patches_at(wriggle: F64) -> List<Patch> {
 // kept on the floor if the rest can lie as well that way.
 fn Patch.is_head(self) -> Bool { @center.x > -20.0 }
 
-const at_rest = patches_at(0.0).filter(patch => not patch.is_head())
-const wriggling = List.filled_by(8, i => F64(i) * tau / 8.0).flat_map(patches_at)
-
 // How many patches are off the floor, and how many of the rest are on kindling.
-fn trouble(patches: [Patch], nose: Point, heading: F64, kindling: [Segment]) -> (Int, Int) {
+fn trouble(patches: [Patch], nose: Point, heading: F64, kindling: Grid) -> (Int, Int) {
   (ahead, aside) = (Vector.at_angle(heading), Vector.at_angle(heading + tau / 4.0))
   var off_floor = 0, on_kindling = 0
   for patch in patches {
@@ -111,10 +111,34 @@ fn gap_to_walls(place: Vector) -> F64 {
   min(min(place.x, F64(floor_width) - place.x), min(place.y, F64(floor_height) - place.y))
 }
 
-fn is_on(kindling: [Segment], center: Vector, radius: F64) -> Bool {
+// For each cell of the floor, the segments that could touch a patch whose center is in it.
+type Grid = Map<Int, List<Segment>>
+
+const cell_size = 12
+const largest_radius = 13
+
+fn cell_at(column: Int, row: Int) -> Int { row * floor_width + column }
+
+fn grid_of(kindling: [Segment]) -> Grid {
+  var grid = Map<Int, List<Segment>>()
+  for segment in kindling {
+    Segment { from, to, thickness } = segment
+    reach = largest_radius + thickness / 2 + 1
+    for row in (min(from.y, to.y) - reach) / cell_size..=(max(from.y, to.y) + reach) / cell_size {
+      for column in (min(from.x, to.x) - reach) / cell_size
+          ..=(max(from.x, to.x) + reach) / cell_size {
+        grid.get_or_insert(cell_at(column, row), []).push(segment)
+      }
+    }
+  }
+
+  grid
+}
+
+fn is_on(kindling: Grid, center: Vector, radius: F64) -> Bool {
   place = Point.nearest(center.x, center.y)
-  reach = radius.ceil().to_int_clamped(0, farthest_reach) + thickest / 2 + 2 * longest_step
-  kindling.any(it => it.from.is_within(reach, place) and it.gap_to(place) < radius)
+  close = kindling.get(cell_at(place.x / cell_size, place.y / cell_size)) else return false
+  close.any(segment => segment.gap_to(place) < radius)
 }
 
 // Those that tie for the least trouble, in the same order.

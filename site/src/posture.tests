@@ -70,3 +70,12 @@ test "among any lines, it's on the floor and clear of them if there's room" (
   expect has_room(sketch, heading_on(sketch), 0.0)
     or not headings.any(heading => has_room(sketch, heading, 3.0))
 }
+
+test "however it wriggles, it's within the sizes that the search for kindling goes by" {
+  for patch in List.filled_by(63, i => F64(i) / 10.0).flat_map(patches_at) {
+    expect patch.radius <= F64(largest_radius)
+
+    // A segment is up to 15 long and 16 thick.
+    expect patch.center.x.hypot(patch.center.y) + patch.radius + 23.0 <= F64(farthest_reach)
+  }
+}
