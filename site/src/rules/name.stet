@@ -24,5 +24,5 @@ pub fn refusal_of(name: Str) -> Str? {
 }
 
 fn is_unseen(c: Char) -> Bool {
-  c.is_space() or unicode.is_default_ignorable(c) or unicode.category(c) == :control
+  c.is_space() or unicode.is_default_ignorable(c) or c is '\u{0}'..='\u{1f}' | '\u{7f}'..='\u{9f}'
 }
