@@ -56,9 +56,7 @@ view Header() {
     </hgroup>
     <div class="row" role="group" aria-label="Pictures to start from">
       for pattern in Pattern.all {
-        <button class="small" on.click={studio.change_to(pattern.sketch())}>
-          {pattern.title}
-        </button>
+        <button class="small" on.click={studio.change_to(pattern.sketch())}>{pattern.title}</button>
       }
     </div>
   </header>

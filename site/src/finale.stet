@@ -10,7 +10,10 @@ live in_time = stage.planned.flares.count(flare => stage.planned.timing(flare) =
 fn summary() -> Text {
   spots = stage.sketch.spots.size
   if stage.sketch.strokes.is_empty() { return "The floor is bare. Draw something." }
-  if visit.is_on and stage.sketch.start is none { return "This show has no salamander to light it." }
+  if visit.is_on and stage.sketch.start is none {
+    return "This show has no salamander to light it."
+  }
+
   if visit.is_on and spots == 0 { return "This show has no spots for a finale." }
   if stage.sketch.start is none { return "Choose Salamander, and put it on a line." }
   if spots == 0 { return "Choose Spots, and mark a few for the finale." }

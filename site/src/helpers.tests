@@ -77,4 +77,6 @@ pub fn submit_name(tab: BrowserTab, name: Str) {
 }
 
 // Presses a button of the question that's being asked.
-pub fn answer(tab: BrowserTab, button: Str) { tab.click(css("dialog.confirm button", text: button)) }
+pub fn answer(tab: BrowserTab, button: Str) {
+  tab.click(css("dialog.confirm button", text: button))
+}

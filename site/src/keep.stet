@@ -14,7 +14,11 @@ pub view KeepButton() {
 
   fn begin() {
     if is_too_much(stage.sketch.strokes) { return toasts.show(too_much_kindling) }
-    @unnamed = Keepsake { name: visit.show?.name else "", sketch: stage.sketch, is_tuned: stage.is_tuned }
+    @unnamed = Keepsake {
+      name: visit.show?.name else "",
+      sketch: stage.sketch,
+      is_tuned: stage.is_tuned,
+    }
   }
 
   <button disabled={stage.sketch.strokes.is_empty()} on.click={begin()}>"Keep"</button>

@@ -9,7 +9,14 @@ pub view VisitHeader(show: Keepsake) {
     <h1 class="name" dir="auto">{show.name}</h1>
     <div class="row" role="group" aria-label="This show">
       <KeepButton/>
-      <button on.click={studio.open(show); visit.drop_link()}>"Edit a copy"</button>
+      <button
+        on.click={
+          studio.open(show)
+          visit.drop_link()
+        }
+      >
+        "Edit a copy"
+      </button>
       <button on.click={visit.drop_link()}>"Back to my floor"</button>
     </div>
   </header>
