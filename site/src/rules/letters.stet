@@ -5,16 +5,30 @@
 import ./point { Point }
 import ./stroke { Stroke, Thickness }
 
+part lemmas/letters
+
 // It's added to a step's parts, so that neither is negative.
 const step_offset = 10
 
 pub fn spell(strokes: [Stroke]) -> Text {
+  claim result.bytes == spelled(strokes)
+  claim every c in result.bytes { c is 'a'..='z' | '-' }
+
   var letters = ""
-  for stroke in strokes { letters.add(spell_stroke(stroke)) }
+  for i, stroke in strokes {
+    invariant letters.bytes == spelled(strokes[..i])
+    invariant every c in letters.bytes { c is 'a'..='z' | '-' }
+
+    letters.add(spell_stroke(stroke))
+    letters.push('-')
+  }
+
   letters
 }
 
 fn spell_stroke(stroke: Stroke) -> Text {
+  claim result.bytes == word_of(stroke)
+
   var letters = ""
   letters.push(letter(stroke.thickness))
   for number in [stroke.points[0].x, stroke.points[0].y] {
@@ -22,19 +36,43 @@ fn spell_stroke(stroke: Stroke) -> Text {
   }
 
   for i in 1..stroke.points.size {
+    invariant letters.size == 5 + 2 * i
+    invariant every at in 0..letters.size { Int(letters[at]) == 97 + digit_at(stroke, at) }
+
     letters.push(letter(stroke.points[i].x - stroke.points[i - 1].x + step_offset))
     letters.push(letter(stroke.points[i].y - stroke.points[i - 1].y + step_offset))
   }
 
-  letters.push('-')
   letters
 }
 
 fn letter(digit: Int) -> u8 { 'a' + u8(digit) }
 
 pub fn strokes_in(letters: [u8]) -> List<Stroke>? {
+  claim every drawn: List<Stroke> {
+    if letters == spelled(drawn) { result == drawn }
+  }
+
   var strokes = List<Stroke>(), rest = letters
   while not rest.is_empty() {
+    invariant every drawn: List<Stroke> {
+      if letters == spelled(drawn) {
+        strokes.size <= drawn.size
+          and strokes == drawn[..strokes.size]
+          and rest == spelled(drawn[strokes.size..])
+      }
+    }
+
+    prove every drawn: List<Stroke> {
+      if letters == spelled(drawn) {
+        strokes.size < drawn.size
+          and rest.cut('-').0 == word_of(drawn[strokes.size])
+          and rest.cut('-').1 == some(spelled(drawn[strokes.size + 1..]))
+      }
+    } by {
+      if letters == spelled(drawn) { begins_with_a_word(drawn[strokes.size..]) }
+    }
+
     (word, after) = rest.cut('-')
     strokes.push(try stroke_in(word))
     rest = try after
@@ -44,10 +82,21 @@ pub fn strokes_in(letters: [u8]) -> List<Stroke>? {
 }
 
 fn stroke_in(word: [u8]) -> Stroke? {
+  claim every drawn: Stroke {
+    if word == word_of(drawn) { result == drawn }
+  }
+
   if word.size < 7 or word.size % 2 == 0 or not word.all(c => c is 'a'..='z') { return none }
   thickness = try Thickness.of(digit(word[0]))
   var stroke = Stroke(thickness, try Point.at(number(word[1..4]), number(word[4..7])))
-  for at in 7..word.size by 2 {
+  for i in 1..(word.size - 5) / 2 {
+    invariant every drawn: Stroke {
+      if word == word_of(drawn) {
+        stroke.thickness == drawn.thickness and stroke.points == drawn.points[..i]
+      }
+    }
+
+    at = 5 + 2 * i
     (across, down) = (digit(word[at]) - step_offset, digit(word[at + 1]) - step_offset)
     if not (1 <= max(across.abs(), down.abs()) <= step_offset) { return none }
     stroke.extend_to(try Point.at(stroke.tip().x + across, stroke.tip().y + down))

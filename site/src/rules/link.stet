@@ -16,6 +16,8 @@ const version = "v1-"
 data Rest is Bytes { name: Text, is_tuned: Bool, start: Point?, spots: List<Point> }
 
 pub fn link_to(show: Keepsake) -> Text {
+  claim every c in result.bytes { c is 'a'..='z' | 'A'..='Z' | '0'..='9' | '-' | '_' }
+
   Keepsake { name, sketch, is_tuned } = show
   rest = bytes.encode(Rest { name, is_tuned, start: sketch.start, spots: sketch.spots })
   version + sealed("{spell(sketch.strokes)}_{codec.base64_with(rest, codec.base64_url_safe)}")
@@ -23,6 +25,8 @@ pub fn link_to(show: Keepsake) -> Text {
 
 // It's none if the link is damaged.
 pub fn show_in(link: Str) -> Keepsake? {
+  claim if result is some(show) { show.is_sound() }
+
   (letters, base64) = (try unsealed(try link.strip_prefix(version))).cut('_')
   rest = try bytes.try_decode<Rest>(try codec.from_base64_exact(try base64, codec.base64_url_safe))
   sketch = Sketch { strokes: try strokes_in(letters), start: rest.start, spots: rest.spots }
@@ -30,9 +34,19 @@ pub fn show_in(link: Str) -> Keepsake? {
   if show.is_sound() { show } else { none }
 }
 
+pub proof fn comes_back_exactly(show: Keepsake) {
+  claim if show.is_sound() { show_in(link_to(show)) == show }
+}
+
 pub type Welcome = visit(Keepsake) | refused(Text)
 
 pub fn welcome_for(link: Str) -> Welcome {
+  claim match result {
+    :visit(show) =>
+      show_in(link) == show and show.is_sound() and not is_too_much(show.sketch.strokes)
+    :refused(_) => if show_in(link) is some(show) { is_too_much(show.sketch.strokes) }
+  }
+
   show = show_in(link) else return :refused("This link is damaged.")
   if is_too_much(show.sketch.strokes) { return :refused("This link has too much kindling.") }
   :visit(show)

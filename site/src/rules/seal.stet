@@ -9,6 +9,12 @@ pub fn unsealed(whole: Str) -> Str? {
   if sealed(text) == whole { text } else { none }
 }
 
+pub proof fn seal_opens(text: Str) { claim unsealed(sealed(text)) == text }
+
+pub proof fn seal_shows_a_cut(text: Str, part: Str) {
+  claim if sealed(text).starts_with(part) and part != sealed(text) { unsealed(part) is none }
+}
+
 expect sealed("123456789") == "9-123456789-3421780262"
 
 test "what's sealed comes back, unless it's cut short" (text: Text) {

@@ -43,6 +43,7 @@ pub fn Stroke.tip(self) -> Point { @points[@points.size - 1] }
 pub fn Stroke.extend_to(edit self, target: Point) {
   claim @tip() == target and @thickness == old @thickness
   claim @points.starts_with(old @points)
+  claim if is_step(old @tip(), target) { @points == old @points + [target] }
 
   from = @tip()
   steps = max((target.x - from.x).abs(), (target.y - from.y).abs()).ceil_div(longest_step)
