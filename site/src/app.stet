@@ -6,12 +6,21 @@ import ./finale { Finale }
 import ./floor { Floor }
 import ./hand
 import ./rules/patterns { Pattern }
+import ./shelf
 import ./shelf_card { ShelfCard }
 import ./studio
 import ./toolbar { Toolbar }
 import ./transport { Transport }
 import ./visit
 import ./visit_header { VisitHeader }
+
+// Only Keep and Remove write to the shelf, and only once that name is free or the person agrees.
+claim never uses Storage.set except [shelf.write, studio.save]
+claim never uses shelf.write except [shelf.keep, shelf.remove]
+
+claim before shelf.write(name, _) {
+  shelf.read_show(name) returned none or dialog.confirm returned true
+}
 
 with Copier = BrowserCopier {}
 
