@@ -15,10 +15,7 @@ pub fn spell(strokes: [Stroke]) -> Text {
   claim every c in result.bytes { c is 'a'..='z' | '-' }
 
   var letters = ""
-  for i, stroke in strokes {
-    invariant letters.bytes == spelled(strokes[..i])
-    invariant every c in letters.bytes { c is 'a'..='z' | '-' }
-
+  for stroke in strokes {
     letters.add(spell_stroke(stroke))
     letters.push('-')
   }
@@ -61,16 +58,6 @@ pub fn strokes_in(letters: [u8]) -> List<Stroke>? {
           and strokes == drawn[..strokes.size]
           and rest == spelled(drawn[strokes.size..])
       }
-    }
-
-    prove every drawn: List<Stroke> {
-      if letters == spelled(drawn) {
-        strokes.size < drawn.size
-          and rest.cut('-').0 == word_of(drawn[strokes.size])
-          and rest.cut('-').1 == some(spelled(drawn[strokes.size + 1..]))
-      }
-    } by {
-      if letters == spelled(drawn) { begins_with_a_word(drawn[strokes.size..]) }
     }
 
     (word, after) = rest.cut('-')

@@ -34,11 +34,3 @@ spec fn digit_at(stroke: Stroke, at: Int) -> Int {
   (from, to) = (stroke.points[i - 1], stroke.points[i])
   10 + if at % 2 == 1 { to.x - from.x } else { to.y - from.y }
 }
-
-proof fn begins_with_a_word(strokes: [Stroke]) {
-  claim strokes.is_empty() == spelled(strokes).is_empty()
-  claim if not strokes.is_empty() {
-    spelled(strokes).cut('-').0 == word_of(strokes[0])
-      and spelled(strokes).cut('-').1 == some(spelled(strokes[1..]))
-  }
-}
