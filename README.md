@@ -7,6 +7,13 @@ a shelf, from which it can be opened again or sent as a link.
 
 Run it with `stet run --watch`. It's written in Stet, whose pages are experimental.
 
+## Open questions
+
+- Should a name of 40 very large characters, such as family emoji, be taken? Today one of over 320
+  bytes isn't, since the wheat's link would soon pass 3,000 characters.
+- If a visitor flips the tuning switch, should Keep and Edit a copy take theirs or the sender's?
+  Today they take what's on the screen.
+
 ## Its rules
 
 - Lines are joined where their drawn edges touch or are within 2 units, on a floor of 1200 by 800.
@@ -43,7 +50,8 @@ Run it with `stet run --watch`. It's written in Stet, whose pages are experiment
 - The salamander turns about its nose, as little as it can from facing right, until it lies on the
   floor and clear of the kindling. If it can, it also leaves room to wriggle, and for lines to be
   thickened. Where there's no room, it keeps to the floor first, and then as little of it as can be
-  lies on kindling. Only its head, which has to meet a line, is let off.
+  lies on kindling. Only its head, which has to meet a line, is let off. It turns in steps of 5
+  degrees, and with its nose on a wall a foot may have to rest on its line.
 
 ## The shelf and links
 
@@ -97,13 +105,15 @@ wide, or 632 steps in one place.
 **The slowest floor that was found within the limit opens in about 2.4 s,** in headless Chromium on
 a four-core Xeon. It has long Branches at random across the floor, and eight spots of which only
 three can be brought into time. A knot in one place takes about 2.2 s, and the 150 sweeps 0.5 s. On
-that machine, a floor that was saved with 900 sweeps in the patch takes about 35 s.
+that machine, a floor that was saved with 900 sweeps in the patch takes about 35 s, and a link with
+them is refused in 0.1 s. A link that's made by hand can have lines up to 16 thick, and a crowded
+floor of those took about half as long again as the same in Branches.
 
 ## What's proved and tested
 
-The proofs are in site/src/rules and site/src/labels.stet. They follow a drawing from the gestures
-that make it to the show that the page plays and its labels, and stop where those are painted, or
-put into the panel's words.
+The proofs are in site/src/rules, site/src/labels.stet and site/src/app.stet. They follow a drawing
+from the gestures that make it to its link, the show that the page plays and its labels, and stop
+where those are painted, or put into the panel's words.
 
 **Proved:**
 
@@ -132,6 +142,16 @@ put into the panel's words.
   that the panel goes by. Every label lies on the floor and covers no other label and no ring, which
   is checked on every call. One whose usual place is clear of the rings and of the others' usual
   places stays there. Their sizes, the usual places and the measuring of gaps are only tested.
+- **Links** (`comes_back_exactly`, `link_to`, `welcome_for`). A show that has a line, and keeps the
+  rules of the floor and of names, reads back from its link with the same name, points,
+  thicknesses, salamander, spots and switch. The link has only letters, digits, "-" and "_". A link
+  that can be read starts a visit just if it's within the limit, and none starts one that breaks
+  those rules. The rules of names themselves are only tested.
+- **The shelf** (`Kept.to_saved`, `last_kept_first`, and app.stet). Such a show reads back exactly
+  from the text that's stored for it, and shows are sorted by their turns, of which a new one is the
+  highest. Apart from the floor's saving, only Keep and Remove write to storage, and only after a
+  yes or after finding no show by that name. That the question was about that very show, and that
+  the page keeps and opens the right one, are only tested.
 
 A proof says nothing of a call that panics or never ends. That the tuner always gives an answer, and
 that there's always room for every label, are only tested.
@@ -151,12 +171,23 @@ that there's always room for every label, are only tested.
 - The page, in Chromium: its buttons, Undo and Redo, the panel's words, the timeline's marks and
   the floor's fit in a window (app.tests), and saving, with two tabs or no room. That a refused line
   changes nothing, and that a floor over the limit can still be used (studio.tests).
+- That a link which is cut anywhere or has any one character changed is damaged, that the pictures'
+  links are under 3,000 characters, and that the first version's links and stored shows open
+  (link.tests, kept.tests). It's only proved of the seal inside a link that it shows any cut.
+- The shelf and visits, in Chromium: two tabs, no room and a damaged show (shelf.tests), copying
+  (copy_link.tests), and that a link changes neither floor nor shelf, and a visit's fit in a window
+  (visit.tests). That the shelf outlasts a crash of the browser is left to Stet's storage.
+- That the salamander is on the floor and clear of the kindling if there's room with 3 units to
+  spare, against a slow model on generated lines (posture.tests).
 - The embers, sparks and flares, the eraser's trail, where the salamander's nose is, and that a
   moment looks the same however it's reached (floor.tests). That labels and pointers are painted
   whole and in their places, or left out for a flare (spots.tests). Those tests sample pixels, and
-  don't compare whole pictures or read each letter. The rest of the salamander's shape has no tests.
+  don't compare whole pictures or read each letter. How the salamander looks has no tests.
 
 ## Parts
 
-It uses Stet's look, icons, storage, toasts and undo. It leaves out extra/zoomable, since a drag
-has to draw, and extra/data_table, since the spots are a short list of sentences.
+It uses Stet's look, icons, storage, router, dialogs, toasts and undo. It leaves out extra/zoomable,
+since a drag has to draw, and extra/data_table, since the spots are a short list of sentences and
+the shelf is a list of pictures in one order. A bad link's message isn't a toast, since it has to
+stay until it's read, and would cover the shelf. The shelf doesn't use `storage.records`, which
+shows a change before it knows that there's room for it.
