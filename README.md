@@ -3,16 +3,16 @@
 Draw in glowing kindling on an oven floor, put the salamander on a line, and mark up to eight
 spots. The page thickens and thins the approaches so that the spots flare together. Press
 **Light it**, or drag the timeline. There are three pictures to start from. **Keep** puts a show on
-a shelf, from which it can be opened again or sent as a link.
+a shelf, from which it can be opened again or sent as a link. Draw half of a heart, and **Mirror**
+adds the other.
 
 Run it with `stet run --watch`. It's written in Stet, whose pages are experimental.
 
 ## Open questions
 
-- Should a name of 40 very large characters, such as family emoji, be taken? Today one of over 320
-  bytes isn't, since the wheat's link would soon pass 3,000 characters.
-- If a visitor flips the tuning switch, should Keep and Edit a copy take theirs or the sender's?
-  Today they take what's on the screen.
+- What should Mirror do when the twins would make more than eight spots, as on the cake and the
+  tart? Today it adds nothing and says why. It could copy the lines and only the twins that fit, but
+  that would leave a lopsided finale.
 
 ## Its rules
 
@@ -28,15 +28,15 @@ Run it with `stet run --watch`. It's written in Stet, whose pages are experiment
   another flame may pass it before it flares.
 - Junctions go by the drawn thickness, so a thickened line doesn't light what it now overlaps.
   Tuning never changes which lines burn.
-- Drawing, erasing and placing need a pointer. A keyboard can choose a picture, undo, switch tuning,
-  play and scrub.
+- Drawing, erasing and placing need a pointer. A keyboard can choose a picture, mirror, undo, switch
+  tuning, play and scrub.
 - A drag that leaves the floor goes on along the wall, so that overshooting the edge doesn't break
   the trail.
 - The salamander or a spot goes on the line whose drawn edge is closest to the press. The eraser
   takes the whole of any line that it's swept across, and none that its trail doesn't touch.
 - The floor takes a load of at most 40 million, on every device. A line that would pass that is
   refused whole, and nothing changes. A floor that was saved with more still opens, however long
-  that takes, and allows everything but drawing until enough is erased.
+  that takes, and allows everything but new lines, drawn or mirrored, until enough is erased.
 - A spot's label has the number and the verdict that the panel gives it. It lies whole on the floor,
   and covers no other label and no ring. It goes above its spot, or below at the top wall, and only
   moves if a ring, another label or another's pointer is there. It then stays near, and a dashed
@@ -52,6 +52,27 @@ Run it with `stet run --watch`. It's written in Stet, whose pages are experiment
   thickened. Where there's no room, it keeps to the floor first, and then as little of it as can be
   lies on kindling. Only its head, which has to meet a line, is let off. It turns in steps of 5
   degrees, and with its nose on a wall a foot may have to rest on its line.
+
+## Mirror
+
+These must always hold:
+
+- Mirror never moves, changes or removes a line or a spot.
+- Each line that it adds is the exact reflection of one that was there.
+
+**What it adds**
+
+- Each line gets a copy of its own thickness, in which (x, y) becomes (1200 − x, y). It gets none if
+  that reflection was on the floor at the press, point for point in either direction, and at that
+  thickness. So a line that was drawn twice is copied twice.
+- Each spot gets a twin at its reflected place, unless a spot is exactly there. Twins are numbered
+  after the other spots, in the same order. Copies and twins are then like any other lines and spots.
+- The salamander keeps its place, though it turns to keep off a copy as it would off any line. The
+  tuning switch and the chosen tool stay as they are.
+- It's one step to undo. With nothing to add, it says "Both sides already match.", and makes no
+  step. It's disabled on a bare floor, and a visit doesn't have it.
+- If the twins would make more than eight spots, or the copies would pass the limit on kindling, it
+  says so, and nothing changes.
 
 ## The shelf and links
 
@@ -73,7 +94,8 @@ always hold:
   accents. Since such a character can be of any size, a name of over 320 bytes is also too long,
   which keeps the pictures' links under 3,000 characters under any name.
 - Replacing a show of exactly the same name asks first, and so does Remove. If another tab changes
-  that show before the answer, the question is asked again.
+  that show before the answer, the question is asked again. The box for the name is hidden during
+  the question, and Cancel brings it back as it was.
 - The shelf lists the last kept first. It outlasts a reload, and tabs share it. A show that's
   damaged in storage is left out, and its name is free.
 - Open puts a show on the floor as one step to undo, and sets the tuning switch, which Undo leaves
