@@ -21,6 +21,9 @@ pub fn Point.nearest(x: F64, y: F64) -> Point {
   }
 }
 
+// The same place on the other side of the floor, left to right.
+pub fn Point.reflected(self) -> Point { Point { x: floor_width - @x, y: @y } }
+
 pub fn Point.distance_squared(self, other: Point) -> Int {
   (@x - other.x) * (@x - other.x) + (@y - other.y) * (@y - other.y)
 }

@@ -54,6 +54,15 @@ pub fn Stroke.extend_to(edit self, target: Point) {
   }
 }
 
+pub fn Stroke.reflected(self) -> Stroke {
+  Stroke { thickness: @thickness, points: @points.map(point => point.reflected()) }
+}
+
+// The same line, drawn from its other end.
+pub fn Stroke.reversed(self) -> Stroke {
+  Stroke { thickness: @thickness, points: @points.reversed() }
+}
+
 pub fn Stroke.passes_within(self, reach: Int, place: Point) -> Bool {
   @points.any(point => point.is_within(reach, place))
 }
