@@ -1,5 +1,7 @@
 import icons { Icon }
+import widgets/toasts
 import ./hand { Tool }
+import ./rules/mirror { mirror }
 import ./rules/sketch { Sketch }
 import ./studio
 
@@ -27,10 +29,23 @@ pub view Toolbar() {
     <button class="ghost" disabled={not studio.history.can_redo()} on.click={studio.step_forward()}>
       <Icon name={icons.redo}/>"Redo"
     </button>
-    <button disabled={studio.sketch.strokes.is_empty()} on.click={clear_floor()}>
-      "Clear the floor"
-    </button>
+    // These two wrap together, so that they're side by side in a window of any width.
+    <div class="row">
+      <button disabled={studio.sketch.strokes.is_empty()} on.click={mirror_floor()}>
+        "Mirror"
+      </button>
+      <button disabled={studio.sketch.strokes.is_empty()} on.click={clear_floor()}>
+        "Clear the floor"
+      </button>
+    </div>
   </div>
+}
+
+fn mirror_floor() {
+  match mirror(studio.sketch) {
+    :changed(next) => studio.change_to(next)
+    :refused(reason) => toasts.show(reason)
+  }
 }
 
 fn clear_floor() {
