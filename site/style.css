@@ -64,6 +64,9 @@ main { display: grid; grid-template-columns: minmax(0, 1fr) 19rem; gap: 1.5rem; 
 /* A name shows just as it was typed, however long its words are. */
 .name, dialog.confirm { white-space: pre-wrap; overflow-wrap: anywhere }
 
+/* The name's box stays open under a question, to keep its text and its focus, but isn't seen. */
+.bakery:has(dialog.confirm[open]) dialog.naming { visibility: hidden }
+
 .shelf > header { justify-content: space-between; margin: 0 }
 .shelf h2 { margin: 0 }
 .shelf ul { display: grid; gap: 1rem; margin: 0; padding: 0; list-style: none }

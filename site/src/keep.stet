@@ -44,7 +44,7 @@ view NameDialog(show: Keepsake, on.close) {
     }
   }
 
-  <dialog.Dialog aria-labelledby="keep-title" on.close={on.close()}>
+  <dialog.Dialog class="naming" aria-labelledby="keep-title" on.close={on.close()}>
     <form on.submit={await submit()}>
       <h2 id="keep-title">"Keep this show"</h2>
       <label>

@@ -101,6 +101,27 @@ test "a name is checked, and one that's taken is only replaced after a yes" {
   expect shelf_names(tab) == ["Zoë <b>7</b> 🎂", "Corner", "corner", "a".repeat(40)]
 }
 
+test "only the question shows while Keep asks it, and a no brings back the name's box" {
+  set_time_limit(120s)
+  tab = open_saved(drawing.corner())
+  keep_as(tab, "Both")
+  tab.click("Rosette tart")
+  keep_as(tab, "Both")
+  name_box = css(`dialog[aria-labelledby="keep-title"]`)
+  expect tab.is_visible("Replace “Both”?") and not tab.is_visible(name_box)
+  answer(tab, "Cancel")
+  expect tab.is_visible(name_box) and tab.value("Name") == "Both" and tab.is_focused("Keep it")
+
+  // A keyboard goes on from where it was.
+  tab.press_in("Name", "enter")
+  wait(1s)
+  expect tab.is_visible("Replace “Both”?") and not tab.is_visible(name_box)
+  tab.press("escape")
+  expect tab.is_visible(name_box) and tab.value("Name") == "Both" and tab.is_focused("Name")
+  expect shelf_names(tab) == ["Both"]
+  expect stored(tab, "Both") == drawing.named("Both", drawing.corner())
+}
+
 test "a bare floor can't be kept, but one line can, and the shelf has its picture" {
   set_time_limit(120s)
   tab = open_saved(Sketch {
