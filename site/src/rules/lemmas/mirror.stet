@@ -8,25 +8,12 @@ proof fn stays_tidy(before: Sketch, after: Sketch) {
   claim if before.is_tidy() { after.is_tidy() }
 
   if before.is_tidy() {
-    prove after.strokes.all(stroke => stroke.points.size >= 2)
     prove every spot in before.spots { after.has_kindling_at(spot.reflected()) } by {
       has_kindling_opposite(before, after, spot)
     }
 
-    prove every spot in after.spots { after.has_kindling_at(spot) }
-    prove every spot in after.spots { after.spots.count(other => other == spot) == 1 } by {
-      twins_count(before.spots, before.spots, spot)
-      spec twins = twins_of(before.spots)
-      prove twins
-        == before.spots.map(it => it.reflected()).filter(twin => not before.spots.has(twin))
-      prove after.spots.count(other => other == spot)
-        == before.spots.count(other => other == spot) + twins.count(other => other == spot)
-      prove if not before.spots.has(spot) { before.spots.count(other => other == spot) == 0 }
-      prove if before.spots.has(spot) { after.spots.count(other => other == spot) == 1 }
-      prove if not before.spots.has(spot) { before.spots.has(spot.reflected()) }
-      prove if not before.spots.has(spot) {
-        before.spots.count(other => other == spot.reflected()) == 1
-      }
+    prove every spot in after.spots { count_at(after.spots, spot) == 1 } by {
+      stands_alone(before.spots, twins_of(before.spots), spot)
     }
   }
 }
@@ -35,16 +22,25 @@ proof fn has_kindling_opposite(before: Sketch, after: Sketch, place: Point) {
   require after.strokes == before.strokes + copies_of(before.strokes)
   require before.has_kindling_at(place)
   claim after.has_kindling_at(place.reflected())
-
-  prove every mine in before.strokes {
-    if mine.points.has(place) { mine.reflected().points.has(place.reflected()) }
-  }
 }
 
-proof fn twins_count(spots: [Point], taken: [Point], place: Point) {
-  spec twins = spots.map(spot => spot.reflected()).filter(twin => not taken.has(twin))
-  claim twins.count(other => other == place)
-    == (if taken.has(place) { 0 } else { spots.count(other => other == place.reflected()) })
+spec fn count_at(spots: [Point], place: Point) -> Int { spots.count(other => other == place) }
 
-  if spots.size > 0 { twins_count(spots[..spots.size - 1], taken, place) }
+proof fn stands_alone(spots: [Point], twins: [Point], place: Point) {
+  require every spot in spots { count_at(spots, spot) == 1 }
+  require twins == twins_of(spots) and (spots + twins).has(place)
+  claim count_at(spots + twins, place) == 1
+
+  counts_twins(spots, spots, place)
+
+  // A place has either a spot, or the twin of the one spot that faces it.
+  prove twins == spots.map(spot => spot.reflected()).filter(twin => not spots.has(twin))
+  prove count_at(spots + twins, place) == count_at(spots, place) + count_at(twins, place)
+  prove if not spots.has(place) { count_at(spots, place) == 0 and spots.has(place.reflected()) }
+}
+
+proof fn counts_twins(spots: [Point], taken: [Point], place: Point) {
+  spec twins = spots.map(spot => spot.reflected()).filter(twin => not taken.has(twin))
+  claim count_at(twins, place)
+    == (if taken.has(place) { 0 } else { count_at(spots, place.reflected()) })
 }
