@@ -66,7 +66,8 @@ These must always hold:
   that reflection was on the floor at the press, point for point in either direction, and at that
   thickness. So a line that was drawn twice is copied twice.
 - Each spot gets a twin at its reflected place, unless a spot is exactly there. Twins are numbered
-  after the other spots, in the same order. Copies and twins are then like any other lines and spots.
+  after the other spots, in the same order.
+- Copies and twins are then like any other lines and spots.
 - The salamander keeps its place, though it turns to keep off a copy as it would off any line. The
   tuning switch and the chosen tool stay as they are.
 - It's one step to undo. With nothing to add, it says "Both sides already match.", and makes no
@@ -144,6 +145,11 @@ where those are painted, or put into the panel's words.
   drawing only adds its own. A saved floor is checked against the same rules each time it's read.
 - **The limit** (`Gesture.finish`). A line is taken just if the floor is then within the limit, and
   erasing is never refused. Adding up the load is only tested.
+- **Mirror** (`mirror`, `copies_of`, `twins_of`). It leaves every line and spot, their order and the
+  salamander's place as they were. Each line that it adds is the exact reflection of one that was
+  there, at that thickness. It adds every reflection and twin that's missing, and no other. It's
+  refused just if there are none, or if they'd pass eight spots or the limit on kindling, and the
+  floor still keeps the gestures' rules. The order of the twins is only tested.
 - **The network** (`weave`). Every drawn line is in it whole and once, at its own thickness and in
   its own place, with junctions rounded to whole units. All that's added is a bridge between two
   lines that were found to touch. Deciding whether they touch, and that none of the needed
@@ -193,12 +199,15 @@ that there's always room for every label, are only tested.
 - The page, in Chromium: its buttons, Undo and Redo, the panel's words, the timeline's marks and
   the floor's fit in a window (app.tests), and saving, with two tabs or no room. That a refused line
   changes nothing, and that a floor over the limit can still be used (studio.tests).
+- Mirror, against a slow model on generated floors (mirror.tests). Its button, its one step to undo,
+  its messages and the floor's place, in Chromium (toolbar.tests).
 - That a link which is cut anywhere or has any one character changed is damaged, that the pictures'
   links are under 3,000 characters, and that the first version's links and stored shows open
   (link.tests, kept.tests). It's only proved of the seal inside a link that it shows any cut.
-- The shelf and visits, in Chromium: two tabs, no room and a damaged show (shelf.tests), copying
-  (copy_link.tests), and that a link changes neither floor nor shelf, and a visit's fit in a window
-  (visit.tests). That the shelf outlasts a crash of the browser is left to Stet's storage.
+- The shelf and visits, in Chromium: two tabs, no room, a damaged show and the question that hides
+  the name's box (shelf.tests), copying (copy_link.tests), and that a link changes neither floor nor
+  shelf, and a visit's fit in a window (visit.tests). That the shelf outlasts a crash of the browser
+  is left to Stet's storage.
 - That the salamander is on the floor and clear of the kindling if there's room with 3 units to
   spare, against a slow model on generated lines (posture.tests).
 - The embers, sparks and flares, the eraser's trail, where the salamander's nose is, and that a
