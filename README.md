@@ -149,7 +149,8 @@ where those are painted, or put into the panel's words.
   salamander's place as they were. Each line that it adds is the exact reflection of one that was
   there, at that thickness. It adds every reflection and twin that's missing, and no other. It's
   refused just if there are none, or if they'd pass eight spots or the limit on kindling, and the
-  floor still keeps the gestures' rules. The order of the twins is only tested.
+  floor still keeps the gestures' rules. The order of the twins, and that each line gets just one
+  copy, are only tested.
 - **The network** (`weave`). Every drawn line is in it whole and once, at its own thickness and in
   its own place, with junctions rounded to whole units. All that's added is a bridge between two
   lines that were found to touch. Deciding whether they touch, and that none of the needed
