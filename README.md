@@ -134,53 +134,55 @@ floor of those took about half as long again as the same in Branches.
 
 ## What's proved and tested
 
-The proofs are in site/src/rules, site/src/labels.stet and site/src/app.stet. They follow a drawing
-from the gestures that make it to its link, the show that the page plays and its labels, and stop
-where those are painted, or put into the panel's words.
+The proofs are in site/src/rules, site/src/labels.stet and site/src/app.stet. They begin with a
+finished gesture, and follow the drawing to its link, its show and its labels. Following the
+pointer, painting and the panel's words are only tested.
 
 **Proved:**
 
 - **Gestures** (`Gesture.finish`). No gesture leaves a line of no length, more than eight spots, two
   spots in one place, or a spot or the salamander off the lines. Placing those changes no line, and
-  drawing only adds its own. A saved floor is checked against the same rules each time it's read.
-- **The limit** (`Gesture.finish`). A line is taken just if the floor is then within the limit, and
-  erasing is never refused. Adding up the load is only tested.
+  drawing only adds its own. A saved floor is checked against these rules of the floor each time
+  it's read. That marking a spot leaves the other spots alone is only tested.
+- **The limit** (`Gesture.finish`). A line is taken if the floor is then within the limit, and
+  refused if not. Erasing is never refused. Adding up the load is only tested.
 - **Mirror** (`mirror`, `copies_of`, `twins_of`). It leaves every line and spot, their order and the
   salamander's place as they were. Each line that it adds is the exact reflection of one that was
-  there, at that thickness. It adds every reflection and twin that's missing, and no other. It's
-  refused just if there are none, or if they'd pass eight spots or the limit on kindling, and the
-  floor still keeps the gestures' rules. The order of the twins, and that each line gets just one
+  there, at that thickness. It adds every reflection and twin that's missing, and no other, and
+  keeps the rules of the floor. It's refused only if there's nothing to add, or if it would pass
+  eight spots or the limit on kindling. The order of the twins, and that each line gets just one
   copy, are only tested.
-- **The network** (`weave`). Every drawn line is in it whole and once, at its own thickness and in
-  its own place, with junctions rounded to whole units. All that's added is a bridge between two
-  lines that were found to touch. Deciding whether they touch, and that none of the needed
-  junctions is left out, are only tested.
-- **The fire** (`Show.new`, `Burn.eaten`). At the thicknesses on show, each end of a stretch and
-  each spot catches exactly when the earliest flame can get there. It stays unlit if no trail
-  through the network leads there from the salamander. A flame's time is the length times the
-  thickness. A lit stretch burns completely, and no part burns twice. The time "as drawn" is exact
-  too.
+- **Joining the lines** (`weave`). Lines are cut into short, straight *stretches* for the fire to
+  run along. Every drawn line is there whole and once, at its own thickness and in its own place,
+  with junctions rounded to whole units. All that's added is a short bridge between two lines that
+  were found to touch. **That lines which touch are joined, and no others, is only tested.** The
+  next three rules take the junctions as they were found.
+- **The fire** (`Show.new`, `Burn.eaten`). Each spot, and each end of a stretch, catches exactly
+  when the earliest flame can get there, or stays unlit if nothing joins it to the salamander. A
+  flame's time is the length times the thickness. That holds for the tuned show and for the time
+  "as drawn". A lit stretch burns completely, and no part burns twice.
 - **Tuning** (`Show.new`, `tune`). It never moves, adds or drops a stretch, and keeps each from 2 to
-  16 units thick. With the same junctions, no other thicknesses in that range would have more spots
-  flare together, so the panel is right that no thickness brings a stray spot into time with the
-  rest. With tuning off, every line is as thick as it was drawn.
+  16 units thick. No other thicknesses in that range would have more spots flare together, so the
+  panel is right that no thickness brings a stray spot into time with the rest. With tuning off,
+  every line is as thick as it was drawn.
 - **The finale** (`Show.new`, `Show.timing`). If the fire reaches any spot, at least one flares at
-  the finale. A spot counts as in time just if it does, and otherwise as early or late by the true
-  amount, or as unlit.
-- **Labels** (`labels_for`, `arrange`). Each spot has a label with its number, and with the verdict
-  that the panel goes by. Every label lies on the floor and covers no other label and no ring, which
-  is checked on every call. One whose usual place is clear of the rings and of the others' usual
-  places stays there. Their sizes, the usual places and the measuring of gaps are only tested.
-- **Links** (`comes_back_exactly`, `link_to`, `welcome_for`). A show that has a line, and keeps the
-  rules of the floor and of names, reads back from its link with the same name, points,
-  thicknesses, salamander, spots and switch. The link has only letters, digits, "-" and "_". A link
-  that can be read starts a visit just if it's within the limit, and none starts one that breaks
-  those rules. The rules of names themselves are only tested.
-- **The shelf** (`Kept.to_saved`, `last_kept_first`, and app.stet). Such a show reads back exactly
-  from the text that's stored for it, and shows are sorted by their turns, of which a new one is the
-  highest. Apart from the floor's saving, only Keep and Remove write to storage, and only after a
-  yes or after finding no show by that name. That the question was about that very show, and that
-  the page keeps and opens the right one, are only tested.
+  the finale. Only those that do count as in time. Each of the others is early or late by the true
+  amount, or unlit.
+- **Labels** (`labels_for`, `arrange`). Each spot has a label with its number, and with the same
+  verdict as the panel. A label stays in its usual place if that's clear of the rings and of the
+  others' usual places. That every label lies on the floor, and covers no other label and no ring,
+  is checked on every call. Their sizes, the usual places and the measuring of gaps are only tested.
+- **Links** (`comes_back_exactly`, `link_to`, `welcome_for`). A show reads back from its link with
+  the same name, points, thicknesses, salamander, spots and switch, as long as it has a line and
+  keeps the rules of the floor and of names. Such a link starts a visit unless it has too much
+  kindling, and no link that breaks those rules starts one. A link has only letters, digits, "-"
+  and "_". The rules of names themselves are only tested.
+- **The shelf** (`Kept.to_saved`, `last_kept_first`, and app.stet). Such a show also reads back
+  exactly from the text that's stored for it, and the last kept is sorted first. Apart from saving
+  the floor, only Keep and Remove write to storage, and only after a yes or after finding no show by
+  that name. **That kept shows aren't lost is otherwise only tested:** that a show is found by its
+  name, that the question was about that very show, that a write leaves the other shows alone, and
+  that the page keeps and opens the right one.
 
 A proof says nothing of a call that panics or never ends. That the tuner always gives an answer, and
 that there's always room for every label, are only tested.
