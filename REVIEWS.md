@@ -52,3 +52,56 @@ I made five slips in a scratch copy, and `stet prove` still passed. Keep emptied
 shelf, no kept show was found by its name, a new spot dropped the others, moves of up to 50 units
 were ignored, and lines that touch without crossing weren't joined. README.md already named the last
 gap, though not that the rules of fire and tuning rest on it. It now names them all.
+
+## 2027-01-09, second review, at 8465d73
+
+**One bug found.**
+
+I ran the built page in headless Chromium, with phones only by emulation, and tried:
+
+- The panel's times for 1,200 spots, on 150 floors of curved lines, against a separate model. It
+  agreed on which are unlit, and no spot was over 0.34 s behind it. In a scratch test, the rule on
+  trailing held on 3,000 tight scribbles, both as drawn and tuned.
+- Back and Forward between a visit and the floor, a link after a query, and links of 2 MB.
+- Blocked storage, plain http, forced colors, and visits with wide names in 13 sizes of window.
+- 60 changes to the shelf from three tabs, most followed at once by a reload or by closing the tab.
+  Undo after 105 lines from two tabs.
+- Holding Enter down in Keep, two mouse buttons at once, and letting go outside the window.
+- Double clicks on the buttons of Keep's box and of the questions, with Erase, Spots or Salamander
+  chosen, and double taps on a phone.
+
+### Bugs
+
+1. **A double click on a dialog's button also presses the floor behind it, and can erase a
+   drawing.**
+   - **Input.** At 1280 by 800, clear the floor, and draw one line through (100, 440), (1100, 440),
+     (1100, 480) and (100, 480). Put the salamander at (100, 440) and a spot at (100, 480), and
+     choose Erase. Press Keep, and double-click Cancel.
+   - **The right answer.** The box closes and the floor stays as it was, as it does after one click.
+     The person only pressed Cancel. The shelf's ticket also says that Remove "leaves the floor
+     alone".
+   - **What it did.** The line, the salamander and the spot were erased, with no warning, and the
+     panel said "The floor is bare. Draw something." Undo brings them back, but after a reload
+     they're gone for good. Keep it, Replace and the question's Remove did the same, with 0.05, 0.15
+     or 0.3 s between the clicks.
+   - **Other tools do it too.** On the Rosette tart, with Spots chosen, press Keep and double-click
+     Cancel. "6 of 6 spots will flare at 3.90 s." becomes "7 of 7 spots will flare at 4.26 s." At
+     1920 by 1000, with Salamander chosen, a double click on Keep it moves the salamander.
+
+### For the owner to decide
+
+The first review's nine points still stand. I saw these too, and the most harmful come first.
+
+1. **Making room doesn't save the floor.** With storage full, draw a line, remove a kept show to
+   make room, and reload. The line is gone. The page did go on saying that it couldn't save.
+2. **On a phone, marking a spot can remove one on another line.** At 390 by 800, draw a candle
+   through (400, 597), (400, 300), (420, 300) and (420, 597), and tap (400, 450) and then
+   (420, 500). No spot is left. A tap within 59 units of a spot removes it, which README.md doesn't
+   say.
+3. **The floor goes blank if the browser's graphics are reset.** I crashed Chromium's GPU process,
+   and 10 s later there were only bricks, while the panel still described the cake. Nothing was
+   lost, and Light it brought the picture back.
+4. **If the page never hears that the mouse was let go, the line is lost.** It follows the pointer
+   with no button down, and the next click drops it. I only saw this by leaving the event out.
+5. **A name can still be unseen, or look like another.** U+2800, the blank of braille, is taken as a
+   name. "Zoë" with its accent as a separate character is kept beside "Zoë", with no question.
