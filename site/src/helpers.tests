@@ -1,5 +1,7 @@
 import json
 import test_tabs { BrowserTab, TestColor, css, open_blank_tab, open_tab }
+import ./rules/keepsake { Keepsake }
+import ./rules/link { link_to }
 import ./rules/sketch { Sketch }
 
 pub fn scale(tab: BrowserTab) -> F64 { tab.bounding_box(css("#floor")).width / 1200.0 }
@@ -80,3 +82,6 @@ pub fn submit_name(tab: BrowserTab, name: Str) {
 pub fn answer(tab: BrowserTab, button: Str) {
   tab.click(css("dialog.confirm button", text: button))
 }
+
+pub fn address_of(show: Keepsake) -> Text { "/#{link_to(show)}" }
+pub fn is_visiting(tab: BrowserTab) -> Bool { tab.is_visible("Back to my floor") }

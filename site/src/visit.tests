@@ -1,15 +1,12 @@
 import test_tabs { BrowserTab, css, open_tab, wait }
-import ./helpers { answer, drag_through, floor_of, keep_as, open_saved, shelf_names, summary }
+import ./helpers { address_of, answer, drag_through, floor_of, is_visiting, keep_as, open_saved, shelf_names, summary }
 import ./rules/helpers as drawing
-import ./rules/link { link_to }
 import ./rules/patterns { Pattern }
 import ./rules/sketch { Sketch }
 
 with test_tabs
 
-fn address_of(show: Keepsake) -> Text { "/#{link_to(show)}" }
 fn untuned_corner() -> Keepsake { drawing.named("Corner", drawing.corner(), is_tuned: false) }
-fn is_visiting(tab: BrowserTab) -> Bool { tab.is_visible("Back to my floor") }
 fn lines(tab: BrowserTab) -> Text { tab.name_of(css("#floor")) }
 
 const wheat_summary = "5 of 5 spots will flare at 4.86 s."

@@ -1,0 +1,98 @@
+// Edit a copy, and when it asks first.
+import test_tabs { BrowserTab, css, open_tab, wait }
+import ./helpers {
+  address_of, answer, drag_through, floor_of, is_visiting, keep_as, open_with, summary,
+}
+import ./rules/helpers as drawing
+import ./rules/patterns { Pattern }
+
+with test_tabs
+
+const question = "Replace your own drawing?"
+const line_summary = "1 of 1 spot will flare at 2.00 s."
+const wheat_summary = "5 of 5 spots will flare at 4.86 s."
+
+fn open_line() -> BrowserTab {
+  open_with([[(100.0, 100.0), (500.0, 100.0)]], (100.0, 100.0), [(500.0, 100.0)])
+}
+
+fn edit_the_wheat(tab: BrowserTab) {
+  tab.visit(address_of(drawing.named("Harvest", Pattern.wheat.sketch())))
+  tab.click("Edit a copy")
+}
+
+test "Edit a copy asks before it replaces a drawing that isn't kept" {
+  set_time_limit(120s)
+  tab = open_line()
+  expect summary(tab) == line_summary
+  edit_the_wheat(tab)
+  expect tab.is_visible(question) and tab.has_text(css("dialog"), "isn't on the shelf")
+  answer(tab, "Cancel")
+  expect summary(tab) == wheat_summary and is_visiting(tab)
+  tab.reload()
+  expect summary(tab) == wheat_summary
+  tab.click("Back to my floor")
+  expect summary(tab) == line_summary
+
+  edit_the_wheat(tab)
+  answer(tab, "Replace")
+  expect tab.address() == "/" and floor_of(tab) == Pattern.wheat.sketch()
+  tab.click("Undo")
+  expect summary(tab) == line_summary
+}
+
+test "if the visit ends or changes during the question, nothing is replaced" {
+  set_time_limit(120s)
+  tab = open_line()
+  mine = floor_of(tab)
+  edit_the_wheat(tab)
+  expect tab.is_visible(question)
+  tab.back()
+  wait(1s)
+  expect not tab.is_visible(question) and summary(tab) == line_summary
+
+  edit_the_wheat(tab)
+  tab.visit(address_of(drawing.named("Tart", Pattern.tart.sketch())))
+  wait(1s)
+  expect not tab.is_visible(question) and tab.texts(css("h1")) == ["Tart"]
+  tab.click("Back to my floor")
+  expect summary(tab) == line_summary and floor_of(tab) == mine
+}
+
+test "it asks nothing in a new browser, on a bare floor or on an untouched picture" {
+  set_time_limit(120s)
+  tab = open_tab("/")
+  if each(none, "Clear the floor", "Rosette tart") is some(button) { tab.click(button) }
+  edit_the_wheat(tab)
+  expect not is_visiting(tab) and floor_of(tab) == Pattern.wheat.sketch()
+}
+
+test "it asks nothing of a kept drawing, whatever the switch, until it's changed or removed" {
+  set_time_limit(120s)
+  tab = open_line()
+  keep_as(tab, "Mine")
+  for is_tuned in [true, false] {
+    if not is_tuned { tab.click("Tune the thickness") }
+    edit_the_wheat(tab)
+    expect not is_visiting(tab) and summary(tab) == wheat_summary
+    tab.click("Undo")
+  }
+
+  drag_through(tab, [(300.0, 100.0)])
+  edit_the_wheat(tab)
+  expect tab.is_visible(question)
+  answer(tab, "Cancel")
+  for button in ["Back to my floor", "Undo", "Remove"] { tab.click(button) }
+  answer(tab, "Remove")
+  edit_the_wheat(tab)
+  expect tab.is_visible(question)
+}
+
+test "it asks nothing if the link is to the very drawing that's on the floor" {
+  set_time_limit(120s)
+  tab = open_line()
+  mine = floor_of(tab) else panic("the line is saved")
+  tab.visit(address_of(drawing.named("Mine", mine, is_tuned: false)))
+  tab.click("Edit a copy")
+  expect not is_visiting(tab) and floor_of(tab) == mine
+}
