@@ -5,6 +5,7 @@ import ./copy_link { BrowserCopier, Copier }
 import ./finale { Finale }
 import ./floor { Floor }
 import ./hand
+import ./rules/at_risk { is_at_risk }
 import ./rules/patterns { Pattern }
 import ./shelf
 import ./shelf_card { ShelfCard }
@@ -20,6 +21,14 @@ claim never uses shelf.write except [shelf.keep, shelf.remove]
 
 claim before shelf.write(name, _) {
   shelf.read_show(name) returned none or dialog.confirm returned true
+}
+
+// A visit hides the floor. So but for the shelf's Open, a show only takes the place of a drawing
+// that's nowhere else once the person agrees.
+claim before studio.open(show) {
+  shelf_card.open called
+    or is_at_risk(next: show.sketch) returned false
+    or dialog.confirm returned true
 }
 
 with Copier = BrowserCopier {}

@@ -1,5 +1,8 @@
 import test_tabs { BrowserTab, css, open_tab, wait }
-import ./helpers { address_of, answer, drag_through, floor_of, is_visiting, keep_as, open_saved, shelf_names, summary }
+import ./helpers {
+  address_of, answer, drag_through, floor_of, is_visiting, keep_as, open_saved, shelf_names,
+  summary,
+}
 import ./rules/helpers as drawing
 import ./rules/patterns { Pattern }
 import ./rules/sketch { Sketch }

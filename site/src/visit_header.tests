@@ -1,10 +1,12 @@
 // Edit a copy, and when it asks first.
+import json
 import test_tabs { BrowserTab, css, open_tab, wait }
 import ./helpers {
-  address_of, answer, drag_through, floor_of, is_visiting, keep_as, open_with, summary,
+  address_of, answer, drag_through, floor_of, is_visiting, keep_as, open_saved, open_with, summary,
 }
 import ./rules/helpers as drawing
 import ./rules/patterns { Pattern }
+import ./rules/sketch { Sketch }
 
 with test_tabs
 
@@ -95,4 +97,44 @@ test "it asks nothing if the link is to the very drawing that's on the floor" {
   tab.visit(address_of(drawing.named("Mine", mine, is_tuned: false)))
   tab.click("Edit a copy")
   expect not is_visiting(tab) and floor_of(tab) == mine
+}
+
+// The ways in which a floor that was on the shelf comes to be the only copy of a drawing.
+type Drift = drawn_unsaved | drawn_elsewhere(is_heard: Bool) | removed_elsewhere(is_heard: Bool)
+
+test "however a drawing came to be the only copy, it stays until Replace, and Undo has it then" {
+  set_time_limit(120s)
+  tab = open_saved(drawing.corner())
+  keep_as(tab, "Corner")
+  extra = drawing.line([(100, 700), (200, 700)])
+  var mine = Sketch { ..drawing.corner(), strokes: drawing.corner().strokes + [extra] }
+  match each(
+    Drift.drawn_unsaved,
+    :drawn_elsewhere(true),
+    :drawn_elsewhere(false),
+    :removed_elsewhere(true),
+    :removed_elsewhere(false),
+  ) {
+    :drawn_unsaved => {
+      tab.set_storage_full(true)
+      drag_through(tab, [(100.0, 700.0), (200.0, 700.0)])
+      tab.set_storage_full(false)
+    }
+    :drawn_elsewhere(is_heard) => tab.store(:local, "sketch", json.encode(mine), is_heard: is_heard)
+    :removed_elsewhere(is_heard) => {
+      tab.store(:unsent, "show/Corner", none, is_heard: is_heard)
+      mine = drawing.corner()
+    }
+  }
+
+  saved = floor_of(tab)
+  edit_the_wheat(tab)
+  expect tab.is_visible(question) and floor_of(tab) == saved
+  tab.press("escape")
+  expect is_visiting(tab) and floor_of(tab) == saved
+  tab.click("Edit a copy")
+  answer(tab, "Replace")
+  expect floor_of(tab) == Pattern.wheat.sketch()
+  tab.click("Undo")
+  expect floor_of(tab) == mine
 }

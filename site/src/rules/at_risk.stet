@@ -1,0 +1,12 @@
+// When a person would lose a drawing by having their floor replaced.
+import ./kept { Kept }
+import ./patterns { Pattern }
+import ./sketch { Sketch }
+
+// Whether the floor has a drawing that's nowhere else, once `next` has taken its place.
+pub fn is_at_risk(floor: Sketch, next: Sketch, shelf: [Kept]) -> Bool {
+  not floor.strokes.is_empty()
+    and floor != next
+    and shelf.all(kept => kept.show.sketch != floor)
+    and Pattern.all.all(pattern => pattern.sketch() != floor)
+}
