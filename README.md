@@ -83,6 +83,7 @@ always hold:
 - A show that's kept or sent comes back exactly, point for point, and so burns exactly as it did.
 - Only Remove, or a replacement that was agreed to, changes or loses a kept show.
 - No link, whatever it holds, changes the floor or the shelf until Keep or Edit a copy is pressed.
+- Edit a copy never replaces a drawing that's nowhere else, unless that's agreed to.
 - A link that's made now opens in every later version.
 
 **The shelf**
@@ -110,6 +111,11 @@ always hold:
   follow other tabs. A reload starts the visit again.
 - In a visit, Keep and Edit a copy take the tuning switch as the visitor has left it. Edit a copy
   and Back to my floor end the visit, and take the link out of the address.
+- Edit a copy first asks "Replace your own drawing?", unless the visitor's floor is bare, or has
+  exactly the lines, salamander and spots of one of the three pictures, a kept show or the visited
+  show. Their order counts, and the tuning switch doesn't. Replace is one step to undo, which brings
+  back the floor as it was at the answer. Cancel changes nothing. If the visit ends or changes, the
+  question goes, and nothing is replaced. Open, the pictures and Clear the floor don't ask.
 - A link is damaged if it's cut short or changed, has a bare floor, or breaks a rule of the floor or
   of names. That, or too much kindling, starts no visit. The page shows the visitor's floor, and
   says why until the message is dismissed, which takes the link out of the address.

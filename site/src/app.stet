@@ -25,10 +25,10 @@ claim before shelf.write(name, _) {
 
 // A visit hides the floor. So but for the shelf's Open, a show only takes the place of a drawing
 // that's nowhere else once the person agrees.
-claim before studio.open(show) {
-  shelf_card.open called
-    or is_at_risk(next: show.sketch) returned false
-    or dialog.confirm returned true
+claim never uses studio.open except [shelf_card.open, visit_header.take_copy]
+
+claim before visit_header.take_copy(show) {
+  is_at_risk(next: show.sketch) returned false or dialog.confirm returned true
 }
 
 with Copier = BrowserCopier {}

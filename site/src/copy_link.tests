@@ -1,5 +1,5 @@
 import test_tabs { css, open_tab, wait }
-import ./helpers { floor_of, keep_as, open_saved, summary }
+import ./helpers { answer, floor_of, keep_as, open_saved, summary }
 import ./rules/helpers as drawing
 import ./rules/patterns { Pattern }
 
@@ -21,6 +21,7 @@ test "a copied link shows the same show in another browser" with test_tabs {
   expect friend.name_of(css("h1")) == "Zoë <b>7</b> 🎂"
   expect summary(friend) == "5 of 5 spots will flare at 4.86 s."
   friend.click("Edit a copy")
+  answer(friend, "Replace")
   expect floor_of(friend) == Pattern.wheat.sketch()
 }
 

@@ -14,7 +14,7 @@ pub var shows = read_shows()
 
 live other_tabs = storage.watch(prefix, on.outside_change: @shows = read_shows())
 
-fn read_shows() -> List<Kept> {
+pub fn read_shows() -> List<Kept> {
   last_kept_first(Storage.keys(area).filter_map(key => read_show(try key.strip_prefix(prefix))))
 }
 

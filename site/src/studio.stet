@@ -25,6 +25,9 @@ task save {
 // Tabs share one floor. Another tab's change is a step like any other, so Undo takes it back.
 fn follow_other_tab() { change_to(@saved.value) }
 
+// A tab that was frozen has missed what the others saved.
+pub fn catch_up() { @saved.read_again() }
+
 pub fn change_to(next: Sketch) {
   if next != @sketch { @history.record(@sketch) }
   @sketch = next

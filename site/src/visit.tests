@@ -33,6 +33,7 @@ test "a visit shows the link's show and changes nothing, until a copy is edited"
 
   tab.visit(harvest)
   tab.click("Edit a copy")
+  answer(tab, "Replace")
   expect tab.address() == "/" and floor_of(tab) == Pattern.wheat.sketch()
   tab.click("Undo")
   expect floor_of(tab) == drawing.corner()

@@ -1,23 +1,49 @@
 // A visit's name, and its buttons.
+import widgets/dialog
 import ./keep { KeepButton }
+import ./rules/at_risk { is_at_risk }
 import ./rules/keepsake { Keepsake }
+import ./shelf
 import ./studio
 import ./visit
 
 pub view VisitHeader(show: Keepsake) {
+  var is_copying = false
+
+  // A task stops with its view, so the question goes if the visit ends or changes.
+  task make_a_copy {
+    run while @is_copying
+
+    await edit_a_copy(show)
+    @is_copying = false
+  }
+
   <header>
     <h1 class="name" dir="auto">{show.name}</h1>
     <div class="row" role="group" aria-label="This show">
       <KeepButton/>
-      <button
-        on.click={
-          studio.open(show)
-          visit.drop_link()
-        }
-      >
-        "Edit a copy"
-      </button>
+      <button on.click={@is_copying = true}>"Edit a copy"</button>
       <button on.click={visit.drop_link()}>"Back to my floor"</button>
     </div>
   </header>
+}
+
+// It goes by the floor and the shelf as they're stored, which this tab may not have heard of.
+fn edit_a_copy(show: Keepsake) {
+  studio.catch_up()
+  if not is_at_risk(studio.sketch, show.sketch, shelf.read_shows()) { return take_copy(show) }
+  detail = "The drawing on your floor isn't on the shelf."
+  if await dialog.confirm(
+    "Replace your own drawing?",
+    detail,
+    accept: "Replace",
+    is_destructive: true,
+  ) {
+    take_copy(show)
+  }
+}
+
+fn take_copy(show: Keepsake) {
+  studio.open(show)
+  visit.drop_link()
 }
