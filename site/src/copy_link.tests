@@ -39,6 +39,8 @@ test "if the browser won't copy the link, it's shown" with test_tabs, Copier = R
   field = css("dialog input")
   expect tab.value(field).ends_with("/#{link_to(drawing.named("Corner", drawing.corner()))}")
   expect tab.is_focused(field) and not tab.is_visible("Copied")
-  tab.click("Done")
-  expect tab.count(css("dialog")) == 0
+
+  // The floor is behind Done, and would answer a second click with a toast.
+  tab.double_click("Done")
+  expect tab.count(css("dialog, .toast")) == 0
 }
