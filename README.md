@@ -34,6 +34,9 @@ Run it with `stet run --watch`. It's written in Stet, whose pages are experiment
   the trail.
 - The salamander or a spot goes on the line whose drawn edge is closest to the press. The eraser
   takes the whole of any line that it's swept across, and none that its trail doesn't touch.
+- A double click or double tap in a box or a question does only what one click does. That goes for
+  its buttons, for a message's Dismiss, and for a click outside a box. After such a click, presses
+  within 24 pixels of it are ignored for half a second, or until a key or anywhere else is pressed.
 - The floor takes a load of at most 40 million, on every device. A line that would pass that is
   refused whole, and nothing changes. A floor that was saved with more still opens, however long
   that takes, and allows everything but new lines, drawn or mirrored, until enough is erased.

@@ -2,6 +2,7 @@ import browser
 import widgets/dialog
 import widgets/toasts
 import ./copy_link { BrowserCopier, Copier }
+import ./double_click { drop_second_clicks }
 import ./finale { Finale }
 import ./floor { Floor }
 import ./hand
@@ -32,6 +33,8 @@ claim before visit_header.take_copy(show) {
 }
 
 with Copier = BrowserCopier {}
+
+task hear_double_clicks { drop_second_clicks() }
 
 // A link may be pasted while the page is scrolled, and its name or its refusal is at the top.
 task scroll_up_for_a_link {

@@ -150,6 +150,25 @@ test "on any button of a box or a question, a second click or tap changes nothin
   }
 }
 
+test "nor does a second tap move the timeline, though the finger slips" {
+  set_time_limit(120s)
+  tab = open_tab("/")
+  tab.resize(390, 800)
+  tab.click("Keep")
+  (cancel, timeline) = (tab.bounding_box("Cancel"), tab.bounding_box(css(".timeline input")))
+  tab.press("escape")
+  tab.scroll_by(css(".shelf"), 0.0, timeline.y - cancel.y)
+  wait(1s)
+  tab.press("enter")
+  tab.tap("Cancel")
+  expect tab.bounding_box("Time").overlaps(cancel)
+  x = cancel.x + cancel.width / 2.0 - timeline.x
+  tab.finger_down("Time", x, timeline.height / 2.0)
+  tab.finger_move("Time", x + 20.0, timeline.height / 2.0)
+  tab.finger_up()
+  expect tab.value("Time") == "0"
+}
+
 test "nor does it on the Dismiss of a message that lies over the floor" {
   set_time_limit(120s)
   tab = open_saved(hatching(5))

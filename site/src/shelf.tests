@@ -189,11 +189,14 @@ test "a yes doesn't count for a show that another tab kept while the question wa
   keep_as(second, "A")
   answer(second, "Replace")
   wait(1s)
-  answer(first, "Replace")
+
+  // A double click is one answer, so it leaves the new question open.
+  first.double_click(css("dialog.confirm button", text: "Replace"))
   expect first.is_visible("Another tab has just kept a show by this name. It will be lost.")
   expect stored(first, "A")?.sketch == Pattern.tart.sketch()
 
   // What's kept is the cake, which was on the floor when Keep was pressed.
+  wait(1s)
   answer(first, "Replace")
   expect stored(first, "A")?.sketch == Pattern.cake.sketch()
 }
