@@ -69,7 +69,7 @@ pub fn release(event: PointerEvent) {
   if event.id != @pointer_id { return }
   finished = @held else return
   cancel()
-  match finished.finish(studio.sketch, @reach) {
+  match finished.let_go(place_of(event), studio.sketch, @reach) {
     :changed(next) => studio.change_to(next)
     :refused(reason) => toasts.show(reason)
   }

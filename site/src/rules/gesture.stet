@@ -25,7 +25,25 @@ fn extended(take path: Stroke, place: Point) -> Stroke {
 }
 
 // `reach` is how far from a line the pointer may be, and still mean that line.
-pub fn Gesture.finish(self, before: Sketch, reach: Int) -> Outcome {
+pub fn Gesture.let_go(self, place: Point, before: Sketch, reach: Int) -> Outcome {
+  // A line keeps all that was drawn, and ends where it's let go.
+  claim if self is :drawing(path) and result is :changed(after) {
+    after.strokes.last() is some(line)
+      and line.tip() == place
+      and line.points.starts_with(path.points)
+      and line.thickness == path.thickness
+  }
+
+  // Just those presses that stay within 5 units are too short to draw.
+  claim if self is :drawing(path) {
+    (result == :refused("Drag to draw a line."))
+      == (path.points.size == 1 and path.points[0].is_within(5, place))
+  }
+
+  @finish(before, reach)
+}
+
+fn Gesture.finish(self, before: Sketch, reach: Int) -> Outcome {
   claim if before.is_tidy() and result is :changed(after) { after.is_tidy() }
 
   // Only drawing and erasing change the lines, and drawing only adds one.

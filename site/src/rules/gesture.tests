@@ -13,22 +13,22 @@ fn shelves() -> Sketch {
   }
 }
 
-// Presses at the first place, drags through the others, and lets go.
+// Drags through the places, and lets go at the last.
 fn dragged(before: Sketch, press: Gesture, places: [Point]) -> Outcome {
   var gesture = press
   for place in places { gesture = gesture.moved_to(place) }
-  gesture.finish(before, reach)
+  gesture.let_go(places[places.size - 1], before, reach)
 }
 
 fn draw(before: Sketch, places: [Point]) -> Outcome {
-  dragged(before, :drawing(Stroke(9, places[0])), places[1..])
+  dragged(before, :drawing(Stroke(9, places[0])), places)
 }
 
 fn sweep(before: Sketch, places: [Point]) -> Outcome {
-  dragged(before, :erasing(Stroke(9, places[0])), places[1..])
+  dragged(before, :erasing(Stroke(9, places[0])), places)
 }
 
-fn mark(before: Sketch, place: Point) -> Outcome { dragged(before, :marking(place), []) }
+fn mark(before: Sketch, place: Point) -> Outcome { dragged(before, :marking(place), [place]) }
 
 fn with_spots(spots: List<Point>) -> Sketch { Sketch { ..shelves(), spots } }
 
@@ -41,6 +41,26 @@ test "a drag adds one line, without its tremors" {
   strokes = shelves().strokes + [line([(50, 50), (56, 50), (56, 90)], thickness: 9)]
   expect draw(shelves(), [at(50, 50), at(56, 50), at(58, 52), at(56, 90)])
     == :changed(Sketch { ..shelves(), strokes })
+}
+
+type Wobble = Int where 0 <= it <= 12
+
+test "any drag that gets more than 5 from its start draws a line to where it's let go" (
+  moves: List<(Wobble, Wobble)>,
+  last: (Wobble, Wobble),
+) {
+  (start, end) = (at(6, 6), at(last.0, last.1))
+  var gesture = Gesture.drawing(Stroke(9, start))
+  for (x, y) in moves { gesture = gesture.moved_to(at(x, y)) }
+
+  // The page may hear of no move to the place of the release.
+  outcome = gesture.let_go(end, Sketch {}, reach)
+  if (moves + [last]).all(((x, y)) => at(x, y).distance(start) <= 5.0) {
+    expect outcome == :refused("Drag to draw a line.")
+  } else {
+    expect outcome is :changed(after)
+      and after.strokes.map(it => (it.points[0], it.tip())) == [(start, end)]
+  }
 }
 
 const too_much = Outcome.refused("That's too much kindling. Erase some first.")
@@ -97,7 +117,7 @@ test "the salamander goes on the line that's pressed, though the end of another 
     line([(100, 100), (200, 200)], thickness: 3),
     line([(160, 151), (300, 20)], thickness: 3),
   ]
-  expect dragged(Sketch { strokes }, :placing_start(at(155, 155)), [])
+  expect dragged(Sketch { strokes }, :placing_start(at(155, 155)), [at(155, 155)])
     == :changed(Sketch { strokes, start: at(150, 150) })
 }
 
