@@ -32,6 +32,9 @@ Run it with `stet run --watch`. It's written in Stet, whose pages are experiment
   tuning, play and scrub.
 - A drag that leaves the floor goes on along the wall, so that overshooting the edge doesn't break
   the trail.
+- A line ends where it's let go, to the nearest whole unit, or on the wall if that's off the floor.
+  A press that never gets more than 5 units from where it began draws nothing. For that too, a
+  pointer that's off the floor counts as on the wall.
 - The salamander or a spot goes on the line whose drawn edge is closest to the press. The eraser
   takes the whole of any line that it's swept across, and none that its trail doesn't touch.
 - A double click or double tap in a box or a question does only what one click does. That goes for

@@ -40,7 +40,17 @@ pub fn Gesture.let_go(self, place: Point, before: Sketch, reach: Int) -> Outcome
       == (path.points.size == 1 and path.points[0].is_within(5, place))
   }
 
-  @finish(before, reach)
+  match self {
+    :drawing(path) => Gesture.drawing(ended(path, place)).finish(before, reach)
+    else => @finish(before, reach)
+  }
+}
+
+// Once a line has begun, its last move counts, however short it is.
+fn ended(take path: Stroke, place: Point) -> Stroke {
+  if path.points.size < 2 { return extended(path, place) }
+  path.extend_to(place)
+  path
 }
 
 fn Gesture.finish(self, before: Sketch, reach: Int) -> Outcome {
