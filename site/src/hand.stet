@@ -1,5 +1,6 @@
 // The chosen tool, and the gesture that's under way.
 import widgets/toasts
+import ./labels { pixel_for, ring_radius }
 import ./playback
 import ./rules/gesture { Gesture }
 import ./rules/point { Point, floor_height, floor_width }
@@ -69,7 +70,8 @@ pub fn release(event: PointerEvent) {
   if event.id != @pointer_id { return }
   finished = @held else return
   cancel()
-  match finished.let_go(place_of(event), studio.sketch, @reach) {
+  ring = ring_radius * pixel_for(event.width.round().to_int_clamped())
+  match finished.let_go(place_of(event), studio.sketch, @reach, ring) {
     :changed(next) => studio.change_to(next)
     :refused(reason) => toasts.show(reason)
   }

@@ -31,7 +31,7 @@ fn Pill.gap_to_walls(self, floor: Vector) -> F64 {
 pub data Label { text: Text, spot: Vector, pill: Pill, reach: Int = 0 }
 
 // A spot's ring is this big, to its outer edge.
-const ring_radius = 8.75
+pub const ring_radius = 8.75
 
 fn Label.ring(self) -> Pill { Pill { center: @spot, half: 0.0, radius: ring_radius } }
 

@@ -24,8 +24,9 @@ fn extended(take path: Stroke, place: Point) -> Stroke {
   path
 }
 
-// `reach` is how far from a line the pointer may be, and still mean that line.
-pub fn Gesture.let_go(self, place: Point, before: Sketch, reach: Int) -> Outcome {
+// `reach` is how far from a line the pointer may be, and still mean that line. `ring` is how far a
+// spot's ring is painted from its middle.
+pub fn Gesture.let_go(self, place: Point, before: Sketch, reach: Int, ring: F64) -> Outcome {
   // A line keeps all that was drawn, and ends where it's let go.
   claim if self is :drawing(path) and result is :changed(after) {
     after.strokes.last() is some(line)
@@ -41,8 +42,8 @@ pub fn Gesture.let_go(self, place: Point, before: Sketch, reach: Int) -> Outcome
   }
 
   match self {
-    :drawing(path) => Gesture.drawing(ended(path, place)).finish(before, reach)
-    else => @finish(before, reach)
+    :drawing(path) => Gesture.drawing(ended(path, place)).finish(before, reach, ring)
+    else => @finish(before, reach, ring)
   }
 }
 
@@ -53,7 +54,7 @@ fn ended(take path: Stroke, place: Point) -> Stroke {
   path
 }
 
-fn Gesture.finish(self, before: Sketch, reach: Int) -> Outcome {
+fn Gesture.finish(self, before: Sketch, reach: Int, ring: F64) -> Outcome {
   claim if before.is_tidy() and result is :changed(after) { after.is_tidy() }
 
   // Only drawing and erasing change the lines, and drawing only adds one.
@@ -71,6 +72,19 @@ fn Gesture.finish(self, before: Sketch, reach: Int) -> Outcome {
   // Drawing never takes a floor past the limit, and one that's past it can still be erased.
   claim if self is :drawing(_) and result is :changed(after) { not is_too_much(after.strokes) }
   claim if self is :erasing(_) { result is :changed(_) }
+
+  // A press takes at most one spot, and only one that it's near. That spot is on the line that's
+  // pressed, unless the press is inside its ring.
+  claim if self is :marking(place) and result is :changed(after) {
+    every lost in before.spots {
+      after.spots.has(lost)
+        or (after.spots == before.spots.filter(it => it != lost)
+          and lost.is_within(reach, place)
+          and (lost.distance(place) <= ring
+            or before.snap(place, reach) is some(pressed)
+              and before.strokes.any(line => line.points.has(pressed) and line.points.has(lost))))
+    }
+  }
 
   match self {
     :drawing(path) if path.points.size < 2 => :refused("Drag to draw a line.")

@@ -1,8 +1,10 @@
 import json
+import random
 import ./helpers { at, line, sweeps }
 import ./patterns { Pattern }
 
 const reach = 20
+const ring = 9.0
 
 // The salamander and one spot are on the upper line, and the other spot is on the lower.
 fn shelves() -> Sketch {
@@ -17,7 +19,7 @@ fn shelves() -> Sketch {
 fn dragged(before: Sketch, press: Gesture, places: [Point]) -> Outcome {
   var gesture = press
   for place in places { gesture = gesture.moved_to(place) }
-  gesture.let_go(places[places.size - 1], before, reach)
+  gesture.let_go(places[places.size - 1], before, reach, ring)
 }
 
 fn draw(before: Sketch, places: [Point]) -> Outcome {
@@ -54,7 +56,7 @@ test "any drag that gets more than 5 from its start draws a line to where it's l
   for (x, y) in moves { gesture = gesture.moved_to(at(x, y)) }
 
   // The page may hear of no move to the place of the release.
-  outcome = gesture.let_go(end, Sketch {}, reach)
+  outcome = gesture.let_go(end, Sketch {}, reach, ring)
   if (moves + [last]).all(((x, y)) => at(x, y).distance(start) <= 5.0) {
     expect outcome == :refused("Drag to draw a line.")
   } else {
@@ -66,7 +68,7 @@ test "any drag that gets more than 5 from its start draws a line to where it's l
 const too_much = Outcome.refused("That's too much kindling. Erase some first.")
 
 fn lay(before: Sketch, corners: [(Int, Int)]) -> Outcome {
-  Gesture.drawing(line(corners)).finish(before, reach)
+  Gesture.drawing(line(corners)).finish(before, reach, ring)
 }
 
 test "a scribble of 900 sweeps is refused" {
@@ -135,6 +137,90 @@ test "pressing a spot removes just the closest one" {
   expect mark(row, at(518, 100)) == :changed(with_spots([at(500, 100), at(560, 100)]))
   expect mark(row, at(480, 100)) == :changed(with_spots([at(530, 100), at(560, 100)]))
   expect mark(row, at(479, 100)) == :changed(with_spots(row.spots + [at(480, 100)]))
+}
+
+test "where two lines share a point, a press counts as on the one that it's closest to, or both" {
+  (level, upright) = (line([(100, 100), (200, 100)]), line([(150, 50), (150, 150)]))
+  sketch = Sketch { strokes: each([level, upright], [upright, level]), spots: [at(150, 110)] }
+  expect mark(sketch, at(154, 100))
+    == :changed(Sketch { ..sketch, spots: [at(150, 110), at(150, 100)] })
+  expect mark(sketch, at(150, 100)) == :changed(Sketch { ..sketch, spots: [] })
+}
+
+test "a line that ends where it began has a way across that place" {
+  tart = Pattern.tart.sketch()
+  expect mark(Sketch { ..tart, spots: [at(730, 390)] }, at(730, 408))
+    == :changed(Sketch { ..tart, spots: [] })
+}
+
+// Every whole place along a line that wanders across and down, by tens.
+fn wander(edit rng: random.Rng, from: Point) -> List<Point> {
+  var walk: List<Point> = [from]
+  for _ in 0..1 + rng.below(8) {
+    (across, down) = [(1, 0), (-1, 0), (0, 1), (0, -1)][rng.below(4)]
+    for _ in 0..10 + 10 * rng.below(4) {
+      tip = walk[walk.size - 1]
+      walk.push(at(tip.x + across, tip.y + down))
+    }
+  }
+
+  walk
+}
+
+// The fewest units along a walk to the spot, from where the walk is closest to the press.
+fn units_along(walk: [Point], place: Point, spot: Point) -> Int? {
+  closest = walk.map(it => it.distance_squared(place)).min()
+  var ways = List<Int>()
+  for from, foot in walk {
+    for to, end in walk {
+      if end != spot or foot.distance_squared(place) != closest { continue }
+      ways.push((to - from).abs())
+      if walk.first() == walk.last() { ways.push(walk.size - 1 - (to - from).abs()) }
+    }
+  }
+
+  ways.min()
+}
+
+test "a press removes the spot that a slow model says, or else marks one" (
+  seed: u32,
+  is_phone: Bool,
+) {
+  (near, inside) = if is_phone { (59, 22.75) } else { (25, 12.15) }
+  var rng = random.new(seed)
+
+  // These two have no point in common, so a mark shows which line it's on.
+  walks = [wander(edit rng, at(400, 400)), wander(edit rng, at(415, 405))]
+  strokes = walks.map(walk => Stroke.through(5, walk.chunks(10).map(it => it[0])))
+  points = strokes.flat_map(it => copy it.points)
+  var sketch = Sketch { strokes }
+  for _ in 0..30 {
+    aim = points[rng.below(points.size)]
+    place = at(aim.x + rng.below(31) - 15, aim.y + rng.below(31) - 15)
+    marked = sketch.snap(place, near) else panic("the press is near a line")
+    walk = walks[if strokes[0].points.has(marked) { 0 } else { 1 }]
+    gone = sketch.spots
+      .filter(it => it.distance(place) <= F64(near))
+      .filter(
+        it => it.distance(place) <= inside
+          or units_along(walk, place, it) is some(way) and way <= near
+      )
+      .min_by(it => it.distance(place))
+
+    outcome = Gesture.marking(place).let_go(place, sketch, near, inside)
+    if gone is none and sketch.spots.size == 8 {
+      expect outcome == :refused("A finale has at most 8 spots.")
+      continue
+    }
+
+    sketch.spots = if gone is none {
+      sketch.spots + [marked]
+    } else {
+      sketch.spots.filter(it => it != gone)
+    }
+
+    expect outcome == :changed(sketch)
+  }
 }
 
 test "the eighth spot is taken and the ninth refused, but one can still be removed" {
