@@ -37,6 +37,11 @@ Run it with `stet run --watch`. It's written in Stet, whose pages are experiment
   pointer that's off the floor counts as on the wall.
 - The salamander or a spot goes on the line whose drawn edge is closest to the press. The eraser
   takes the whole of any line that it's swept across, and none that its trail doesn't touch.
+- A press has a *reach* of 18 pixels, but from 20 to 60 units. With Spots, it removes the closest
+  spot within reach whose ring it's inside, or that's on the line that it would mark, and no farther
+  along that line than the reach. Any other press marks a spot, or is refused. The way along a line
+  is measured from where it's closest to the press, and may cross the join of a line that ends just
+  where it began. A press on a point that two lines share is on both.
 - A double click or double tap in a box or a question does only what one click does. That goes for
   its buttons, for a message's Dismiss, and for a click outside a box. After such a click, presses
   within 24 pixels of it are ignored for half a second, or until a key or anywhere else is pressed.

@@ -95,7 +95,7 @@ fn Gesture.finish(self, before: Sketch, reach: Int, ring: F64) -> Outcome {
       start = before.snap(place, reach) else return :refused("Put the salamander on a line.")
       :changed(Sketch { ..before, start })
     }
-    :marking(place) => toggle_spot(before, place, reach)
+    :marking(place) => toggle_spot(before, place, reach, ring)
   }
 }
 
@@ -110,10 +110,14 @@ fn erase(before: Sketch, path: Stroke, radius: Int) -> Sketch {
   before.without_strokes(touched)
 }
 
-fn toggle_spot(before: Sketch, place: Point, reach: Int) -> Outcome {
+fn toggle_spot(before: Sketch, place: Point, reach: Int, ring: F64) -> Outcome {
   spot = before.snap(place, reach) else return :refused("Put the spot on a line.")
-  if before.spots.min_by(it => it.distance_squared(place)) is some(closest)
-      and closest.is_within(reach, place) {
+  meant = before.spots.filter(it => {
+    it.is_within(reach, place)
+      and (it == spot or it.distance(place) <= ring or before.leads_to(it, place, reach))
+  })
+
+  if meant.min_by(it => it.distance_squared(place)) is some(closest) {
     return :changed(Sketch { ..before, spots: before.spots.filter(it => it != closest) })
   }
 

@@ -1,7 +1,7 @@
 // All that a person has put on the oven floor. Everything else is worked out from it.
 import json { Json }
 import ./point { Point }
-import ./segment { Segment }
+import ./segment { Segment, segments_of }
 import ./stroke { Stroke }
 
 pub const max_spots = 8
@@ -35,10 +35,42 @@ pub fn Sketch.snap(self, place: Point, reach: Int) -> Point? {
 
   claim if result is some(point) { @has_kindling_at(point) and point.is_within(reach, place) }
 
+  @best_foothold(place, reach).map(it => it.point)
+}
+
+// Whether the line that a press means leads to this point in no more than `reach`. Where lines
+// share the point that it means, and are as close, it means each of them.
+pub fn Sketch.leads_to(self, target: Point, place: Point, reach: Int) -> Bool {
+  best = @best_foothold(place, reach) else return false
+  @strokes.any(stroke => {
+    stroke.points.has(target)
+      and footholds_on(stroke, place, reach).has(best)
+      and ways_along(stroke, place, target).any(way => way <= F64(reach))
+  })
+}
+
+fn Sketch.best_foothold(self, place: Point, reach: Int) -> Foothold? {
   @strokes
     .flat_map(stroke => footholds_on(stroke, place, reach))
     .min_by(it => (it.gap, it.point.distance_squared(place)))
-    .map(it => it.point)
+}
+
+// How far it is along a line to one of its points, from where the line is closest to a place. There
+// are several ways if it passes either of those twice, or ends where it began.
+fn ways_along(stroke: Stroke, place: Point, target: Point) -> List<F64> {
+  segments = segments_of([stroke])
+  closest = segments.map(it => it.closest_to(place).distance_squared(place)).min()
+  var length = 0.0, starts = List<F64>(), ends = List<F64>()
+  if stroke.points[0] == target { ends.push(0.0) }
+  for segment in segments {
+    foot = segment.closest_to(place)
+    if foot.distance_squared(place) == closest { starts.push(length + segment.from.distance(foot)) }
+    length += segment.from.distance(segment.to)
+    if segment.to == target { ends.push(length) }
+  }
+
+  ways = starts.flat_map(start => ends.map(end => (end - start).abs()))
+  if stroke.tip() == stroke.points[0] { ways + ways.map(way => length - way) } else { ways }
 }
 
 // A point of a line, and how far a press is from the kindling that runs to and from that point.
