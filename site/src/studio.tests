@@ -1,6 +1,6 @@
 // What a person has made isn't lost.
 import test_tabs { BrowserTab, css, open_blank_tab, open_tab, wait }
-import ./helpers { drag_through, open_corner, open_saved }
+import ./helpers { answer, drag_through, floor_of, keep_as, open_corner, open_saved, shelf_names }
 import ./rules/helpers as drawing
 
 with test_tabs
@@ -87,17 +87,39 @@ test "a line that's under way is added to what another tab has drawn meanwhile" 
   }
 }
 
+fn is_warned(tab: BrowserTab) -> Bool {
+  tab.has_text(css("body"), "Your changes couldn't be saved on this device.")
+}
+
 test "if the browser has no room, the page says so and the drawing goes on" {
   set_time_limit(120s)
   tab = open_corner()
   tab.set_storage_full(true)
   use_tool(tab, "Draw", [(700.0, 200.0), (700.0, 700.0)])
-  expect tab.has_text(css("body"), "Your changes couldn't be saved on this device.")
+  expect is_warned(tab)
   expect report(tab)[0] == "The oven floor, with 3 lines of kindling"
   tab.set_storage_full(false)
   drag_through(tab, [(100.0, 100.0), (100.0, 700.0)])
   tab.reload()
   expect report(tab)[0] == "The oven floor, with 4 lines of kindling"
+}
+
+test "once Remove has made room, the floor is saved" {
+  set_time_limit(120s)
+  tab = open_corner()
+  keep_as(tab, "A")
+  tab.set_storage_full(true)
+  use_tool(tab, "Draw", [(700.0, 200.0), (700.0, 700.0)])
+  expect is_warned(tab)
+  tab.click("Remove")
+
+  // A test's storage is full until it's told otherwise, which the page doesn't hear of.
+  tab.set_storage_full(false)
+  answer(tab, "Remove")
+  expect floor_of(tab)?.strokes.size == 3 and not is_warned(tab)
+  tab.reload()
+  expect report(tab)[0] == "The oven floor, with 3 lines of kindling"
+    and shelf_names(tab).is_empty()
 }
 
 test "a saved sketch that's damaged gives way to the cake, and isn't erased" {
