@@ -1,5 +1,6 @@
 // What a person has made isn't lost.
-import test_tabs { BrowserTab, css, open_blank_tab, open_tab, wait }
+import json
+import test_tabs { BrowserTab, css, in_row, open_blank_tab, open_tab, wait }
 import ./helpers { answer, drag_through, floor_of, keep_as, open_corner, open_saved, shelf_names }
 import ./rules/helpers as drawing
 
@@ -120,6 +121,49 @@ test "once Remove has made room, the floor is saved" {
   tab.reload()
   expect report(tab)[0] == "The oven floor, with 3 lines of kindling"
     and shelf_names(tab).is_empty()
+}
+
+type Room = removed | removed_in_another_tab | replaced
+
+test "however the shelf makes room, and on whichever try, the floor on the screen is saved" {
+  set_time_limit(120s)
+  (room, change) =
+    each((Room.removed, Change.undo), (:removed_in_another_tab, :picture), (:replaced, :erase))
+  tab = open_corner()
+  for name in ["A", "B"] { keep_as(tab, name) }
+  other = open_tab("/")
+  tab.set_storage_full(true)
+  make(tab, change)
+  shown = report(tab)
+
+  // The first show that goes isn't enough.
+  tab.click(in_row("B", "Remove"))
+  answer(tab, "Remove")
+  wait(1s)
+  expect is_warned(tab) and report(tab) == shown and report(other) != shown
+
+  tab.set_storage_full(false)
+  asked = if room == :removed_in_another_tab { other } else { tab }
+  if room == :replaced { keep_as(asked, "A") } else { asked.click("Remove") }
+  answer(asked, if room == :replaced { "Replace" } else { "Remove" })
+  wait(1s)
+  expect not is_warned(tab) and report(tab) == shown and report(other) == shown
+  tab.reload()
+  expect report(tab) == shown
+}
+
+test "making room doesn't put a floor that wasn't saved over one that another tab saved later" {
+  set_time_limit(120s)
+  tab = open_corner()
+  keep_as(tab, "A")
+  tab.set_storage_full(true)
+  make(tab, :picture)
+  tab.set_storage_full(false)
+  tab.store(:local, "sketch", json.encode(drawing.corner()), is_heard: each(true, false))
+  tab.click("Remove")
+  answer(tab, "Remove")
+  wait(1s)
+  expect floor_of(tab) == drawing.corner()
 }
 
 test "a saved sketch that's damaged gives way to the cake, and isn't erased" {
