@@ -57,7 +57,10 @@ Run it with `stet run --watch`. It's written in Stet, whose pages are experiment
   it.
 - The floor is saved in the browser after each change, and all of its tabs share that one floor.
   Undo goes back 100 steps, including another tab's. A reload forgets those steps, and turns tuning
-  back on.
+  back on. A crash of the browser can lose the latest drawing, up to about a minute of it.
+- If the browser has no room for the floor, the page says so, and that tab doesn't follow the others
+  until it has saved. It saves as soon as Remove has made enough room. Room that's made by another
+  tab or by a replacement does as well, unless another tab has saved a floor since.
 - The salamander turns about its nose, as little as it can from facing right, until it lies on the
   floor and clear of the kindling. If it can, it also leaves room to wriggle, and for lines to be
   thickened. Where there's no room, it keeps to the floor first, and then as little of it as can be

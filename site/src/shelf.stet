@@ -28,9 +28,8 @@ pub fn keep(show: Keepsake) -> Keeping {
   if write(show.name, kept.to_saved()) { :done } else { :no_room }
 }
 
-pub fn remove(name: Str) {
-  if await may_change(name, "Remove") { _ = write(name, none) }
-}
+// It's true if the show has gone.
+pub fn remove(name: Str) -> Bool { await may_change(name, "Remove") and write(name, none) }
 
 // It goes by what's stored, which this tab may not have heard of. A yes only counts for the show
 // that was there when the question was asked.

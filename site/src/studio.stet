@@ -4,6 +4,7 @@ import extra/undo { History }
 import ./rules/keepsake { Keepsake }
 import ./rules/patterns { Pattern }
 import ./rules/sketch { Sketch }
+import ./shelf
 
 live saved = storage.slot(
   "sketch",
@@ -16,10 +17,28 @@ pub var sketch: Sketch = @saved.value
 pub var history = History<Sketch>.new(max_steps: 100)
 pub var is_tuned = true
 
-task save {
+// After a failed save, `change` fails too if another tab has saved a floor since.
+fn save(spares_newer: Bool = false) {
+  shown = copy @sketch
+  if spares_newer { @saved.change(it => it = copy shown) } else { @saved.set(shown) }
+}
+
+task save_each_change {
   restart on @sketch
 
-  if @sketch != @saved.value { @saved.set(@sketch) }
+  if @sketch != @saved.value { save() }
+}
+
+// The shelf and the floor share the browser's room, so any tab's change to the shelf may make some.
+task save_if_there_is_room {
+  restart on shelf.shows
+
+  if @saved.has_failed { save(spares_newer: true) }
+}
+
+// Room was made in this very tab, so its floor is the one that the person wants.
+pub fn save_again() {
+  if @saved.has_failed { save() }
 }
 
 // Tabs share one floor. Another tab's change is a step like any other, so Undo takes it back.

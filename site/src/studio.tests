@@ -1,5 +1,4 @@
 // What a person has made isn't lost.
-import json
 import test_tabs { BrowserTab, css, in_row, open_blank_tab, open_tab, wait }
 import ./helpers { answer, drag_through, floor_of, keep_as, open_corner, open_saved, shelf_names }
 import ./rules/helpers as drawing
@@ -152,18 +151,24 @@ test "however the shelf makes room, and on whichever try, the floor on the scree
   expect report(tab) == shown
 }
 
-test "making room doesn't put a floor that wasn't saved over one that another tab saved later" {
+test "if another tab has saved a floor since, the floor that's saved is the one beside Remove" {
   set_time_limit(120s)
   tab = open_corner()
   keep_as(tab, "A")
+  other = open_tab("/")
   tab.set_storage_full(true)
   make(tab, :picture)
   tab.set_storage_full(false)
-  tab.store(:local, "sketch", json.encode(drawing.corner()), is_heard: each(true, false))
-  tab.click("Remove")
-  answer(tab, "Remove")
+  make(other, :draw)
   wait(1s)
-  expect floor_of(tab) == drawing.corner()
+  asked = [tab, other][each(0, 1)]
+  shown = report(asked)
+  asked.click("Remove")
+  answer(asked, "Remove")
+  wait(1s)
+  expect report(asked) == shown and not is_warned(asked)
+  asked.reload()
+  expect report(asked) == shown
 }
 
 test "a saved sketch that's damaged gives way to the cake, and isn't erased" {
