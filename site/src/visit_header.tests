@@ -138,3 +138,14 @@ test "however a drawing came to be the only copy, it stays until Replace, and Un
   tab.click("Undo")
   expect floor_of(tab) == mine
 }
+
+test "a tab that couldn't save its picture still asks about a drawing that another tab saved" {
+  set_time_limit(120s)
+  tab = open_tab("/")
+  tab.set_storage_full(true)
+  tab.click("Rosette tart")
+  tab.set_storage_full(false)
+  tab.store(:local, "sketch", json.encode(drawing.corner()))
+  edit_the_wheat(tab)
+  expect tab.is_visible(question) and floor_of(tab) == drawing.corner()
+}
