@@ -130,6 +130,7 @@ always hold:
   show. Their order counts, and the tuning switch doesn't. Replace is one step to undo, which brings
   back the floor as it was at the answer. Cancel changes nothing. If the visit ends or changes, the
   question goes, and nothing is replaced. Open, the pictures and Clear the floor don't ask.
+  In a tab that couldn't save, it also asks if the floor that's stored is nowhere else.
 - A link is damaged if it's cut short or changed, has a bare floor, or breaks a rule of the floor or
   of names. That, or too much kindling, starts no visit. The page shows the visitor's floor, and
   says why until the message is dismissed, which takes the link out of the address.

@@ -6,8 +6,10 @@ import ./rules/patterns { Pattern }
 import ./rules/sketch { Sketch }
 import ./shelf
 
+const storage_key = "sketch"
+
 live saved = storage.slot(
-  "sketch",
+  storage_key,
   Pattern.cake.sketch(),
   from_text: Sketch.from_saved,
   on.outside_change: follow_other_tab(),
@@ -44,8 +46,12 @@ pub fn save_again() {
 // Tabs share one floor. Another tab's change is a step like any other, so Undo takes it back.
 fn follow_other_tab() { change_to(@saved.value) }
 
-// A tab that was frozen has missed what the others saved.
-pub fn catch_up() { @saved.read_again() }
+// What a change would replace, even if this tab hasn't heard of it: the floor, and the one that's
+// stored. They differ if this tab couldn't save.
+pub fn read_floors() -> List<Sketch> {
+  @saved.read_again()
+  [@sketch, Sketch.from_saved(Storage.get(:local, storage_key) else "") else @sketch]
+}
 
 pub fn change_to(next: Sketch) {
   if next != @sketch { @history.record(@sketch) }

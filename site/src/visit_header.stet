@@ -30,8 +30,10 @@ pub view VisitHeader(show: Keepsake) {
 
 // It goes by the floor and the shelf as they're stored, which this tab may not have heard of.
 fn edit_a_copy(show: Keepsake) {
-  studio.catch_up()
-  if not is_at_risk(studio.sketch, show.sketch, shelf.read_shows()) { return take_copy(show) }
+  if not is_at_risk(studio.read_floors(), show.sketch, shelf.read_shows()) {
+    return take_copy(show)
+  }
+
   detail = "The drawing on your floor isn't on the shelf."
   if await dialog.confirm(
     "Replace your own drawing?",

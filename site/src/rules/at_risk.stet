@@ -3,10 +3,12 @@ import ./kept { Kept }
 import ./patterns { Pattern }
 import ./sketch { Sketch }
 
-// Whether the floor has a drawing that's nowhere else, once `next` has taken its place.
-pub fn is_at_risk(floor: Sketch, next: Sketch, shelf: [Kept]) -> Bool {
-  not floor.strokes.is_empty()
-    and floor != next
-    and shelf.all(kept => kept.show.sketch != floor)
-    and Pattern.all.all(pattern => pattern.sketch() != floor)
+// Whether any of these floors has a drawing that's nowhere else, once `next` has taken their place.
+pub fn is_at_risk(floors: [Sketch], next: Sketch, shelf: [Kept]) -> Bool {
+  floors.any(floor => {
+    not floor.strokes.is_empty()
+      and floor != next
+      and shelf.all(kept => kept.show.sketch != floor)
+      and Pattern.all.all(pattern => pattern.sketch() != floor)
+  })
 }

@@ -27,6 +27,6 @@ test "a drawing is safe if it's a picture, kept or the visited one, and a near m
     (corner(), other, shelf_of([corner(), other], is_tuned: false)),
     (corner(), corner(), shelf_of([other])),
   )
-  expect not is_at_risk(safe, next, shelf) and not is_at_risk(Sketch {}, next, shelf)
-  expect near_misses(safe).all(floor => is_at_risk(floor, next, shelf))
+  expect not is_at_risk([safe, Sketch {}], next, shelf)
+  expect near_misses(safe).all(floor => is_at_risk([safe, floor], next, shelf))
 }
