@@ -8,13 +8,14 @@ adds the other.
 
 Run it with `stet run --watch`. It's written in Stet, whose pages are experimental.
 
-## Open questions
-
-- What should Mirror do when the twins would make more than eight spots, as on the cake and the
-  tart? Today it adds nothing and says why. It could copy the lines and only the twins that fit, but
-  that would leave a lopsided finale.
-
 ## Its rules
+
+These must always hold:
+
+- A line ends where it's let go.
+- A double click in a box or a question does only what one click does.
+
+**The floor**
 
 - Lines are joined where their drawn edges touch or are within 2 units, on a floor of 1200 by 800.
   Fire never jumps a wider gap.
@@ -87,7 +88,7 @@ These must always hold:
 - It's one step to undo. With nothing to add, it says "Both sides already match.", and makes no
   step. It's disabled on a bare floor, and a visit doesn't have it.
 - If the twins would make more than eight spots, or the copies would pass the limit on kindling, it
-  says so, and nothing changes.
+  is refused whole. It says so, and nothing changes.
 
 ## The shelf and links
 
@@ -156,7 +157,7 @@ floor of those took about half as long again as the same in Branches.
 ## What's proved and tested
 
 The proofs are in site/src/rules, site/src/labels.stet and site/src/app.stet. They begin with a
-finished gesture, and follow the drawing to its link, its show and its labels. Following the
+gesture that's let go, and follow the drawing to its link, its show and its labels. Following the
 pointer, painting and the panel's words are only tested.
 
 **Proved:**
@@ -164,7 +165,14 @@ pointer, painting and the panel's words are only tested.
 - **Gestures** (`Gesture.finish`). No gesture leaves a line of no length, more than eight spots, two
   spots in one place, or a spot or the salamander off the lines. Placing those changes no line, and
   drawing only adds its own. A saved floor is checked against these rules of the floor each time
-  it's read. That marking a spot leaves the other spots alone is only tested.
+  it's read.
+- **A line's end** (`Gesture.let_go`). A line keeps its thickness and all that was drawn, and ends
+  at the place where it's let go. It's refused as too short only if nothing has been drawn yet, and
+  that place is within 5 units of its start. Finding that place on the floor, and following the
+  moves before it, are only tested.
+- **Removing a spot** (`Gesture.finish`). A press removes at most one spot, and only one within
+  reach. That spot is on a line through the point that would be marked, unless the press is inside
+  its ring. The way along the line, the ring's size, and that the closest does go, are only tested.
 - **The limit** (`Gesture.finish`). A line is taken if the floor is then within the limit, and
   refused if not. Erasing is never refused. Adding up the load is only tested.
 - **Mirror** (`mirror`, `copies_of`, `twins_of`). It leaves every line and spot, their order and the
@@ -204,6 +212,10 @@ pointer, painting and the panel's words are only tested.
   that name. **That kept shows aren't lost is otherwise only tested:** that a show is found by its
   name, that the question was about that very show, that a write leaves the other shows alone, and
   that the page keeps and opens the right one.
+- **Edit a copy** (app.stet). Apart from the shelf's Open, a show is only opened on the floor after
+  a yes, or after finding no drawing at risk. **Which drawings are at risk is only tested**
+  (at_risk.tests). So is that it looks at the right floor and shelf, and that the question goes with
+  the visit (visit_header.tests).
 
 A proof says nothing of a call that panics or never ends. That the tuner always gives an answer, and
 that there's always room for every label, are only tested.
@@ -218,11 +230,15 @@ that there's always room for every label, are only tested.
 - That a label which has moved is near its spot and tied to it, and had something in its way,
   against a slow model on generated crowds of spots (labels.tests).
 - That the tuner changes lines gently, and which group it picks when two are as large.
-- That a press places the salamander or a spot, and on which line. What the eraser takes, removing
-  a spot, and that the three pictures keep the gestures' rules and have every spot in time.
+- That a press places the salamander or a spot, and on which line. What the eraser takes, and that
+  the three pictures keep the gestures' rules and have every spot in time.
+- Which spot a press removes, against a slow model on generated lines (gesture.tests). The rings'
+  size and the ends of lines, in Chromium (hand.tests).
+- That a second click or tap in any box changes nothing, in Chromium (double_click.tests).
 - The page, in Chromium: its buttons, Undo and Redo, the panel's words, the timeline's marks and
-  the floor's fit in a window (app.tests), and saving, with two tabs or no room. That a refused line
-  changes nothing, and that a floor over the limit can still be used (studio.tests).
+  the floor's fit in a window (app.tests), and saving, with two tabs, with no room, or once room is
+  made. That a refused line changes nothing, and that a floor over the limit can still be used
+  (studio.tests).
 - Mirror, against a slow model on generated floors (mirror.tests). Its button, its one step to undo,
   its messages and the floor's place, in Chromium (toolbar.tests).
 - That a link which is cut anywhere or has any one character changed is damaged, that the pictures'
