@@ -150,7 +150,8 @@ test "however a floor is scribbled on, drawing is refused before it has too many
       gesture = gesture.moved_to(at(600 - width / 2 + x, 400 - height / 2 + y))
     }
 
-    if gesture.let_go(at(600 - width / 2 + x, 400 - height / 2 + y), sketch, 20, 10.0) is :changed(next) {
+    if gesture.let_go(at(600 - width / 2 + x, 400 - height / 2 + y), sketch, 20, 10.0)
+        is :changed(next) {
       sketch = next
       expect contacts_between(segments_of(sketch.strokes)).size <= most_contacts
     } else {
