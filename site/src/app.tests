@@ -1,5 +1,7 @@
 import test_tabs { BrowserTab, css, open_tab, wait }
-import ./helpers { drag_through, keep_as, open_corner, open_with, scale, summary }
+import ./helpers {
+  drag_through, keep_as, line_count, open_bare, open_corner, open_with, scale, summary, use_tool,
+}
 
 with test_tabs
 
@@ -57,8 +59,7 @@ test "a spot off the lines is refused, and erasing can be undone" {
   tab = open_corner()
   drag_through(tab, [(900.0, 450.0)])
   expect tab.is_visible("Put the spot on a line.")
-  tab.click("Erase")
-  drag_through(tab, [(500.0, 650.0), (500.0, 750.0)])
+  use_tool(tab, "Erase", [(500.0, 650.0), (500.0, 750.0)])
   expect tab.count(css(".spots li")) == 2
   tab.click("Undo")
   expect tab.count(css(".spots li")) == 3
@@ -66,8 +67,7 @@ test "a spot off the lines is refused, and erasing can be undone" {
 
 test "an interrupted touch draws nothing" {
   set_time_limit(120s)
-  tab = open_tab("/")
-  tab.click("Clear the floor")
+  tab = open_bare()
   tab.finger_down(css("#floor"), 50.0, 50.0)
   tab.finger_move(css("#floor"), 200.0, 90.0)
   tab.cancel_touch()
@@ -76,13 +76,10 @@ test "an interrupted touch draws nothing" {
 
 // A table, and a narrow candle in one stroke, whose feet both touch it.
 fn open_candle() -> BrowserTab {
-  tab = open_tab("/")
-  tab.resize(1800, 1200)
-  tab.click("Clear the floor")
+  tab = open_bare(width: 1800, height: 1200)
   drag_through(tab, [(100.0, 600.0), (900.0, 600.0)])
   drag_through(tab, [(400.0, 597.0), (400.0, 300.0), (420.0, 300.0), (420.0, 597.0)])
-  tab.click("Salamander")
-  drag_through(tab, [(100.0, 600.0)])
+  use_tool(tab, "Salamander", [(100.0, 600.0)])
   tab
 }
 
@@ -119,7 +116,7 @@ test "each picture's button lays it out, and Undo and Redo go between them" {
   tab.click("Sheaf of wheat")
   wheat = summary(tab)
   expect wheat.starts_with("5 of 5 spots") and wheat != cake
-  expect tab.name_of(css("#floor")) == "The oven floor, with 76 lines of kindling"
+  expect line_count(tab) == 76
   tab.click("Rosette tart")
   tart = summary(tab)
   expect tart.starts_with("6 of 6 spots")
@@ -143,8 +140,7 @@ test "each picture's button lays it out, and Undo and Redo go between them" {
 
 test "fire takes 1.2, 2 and 3.6 s to run 400 along Straw, Twig and Branch" {
   set_time_limit(120s)
-  tab = open_tab("/")
-  tab.click("Clear the floor")
+  tab = open_bare()
   tab.click("Tune the thickness")
   for (label, x, y) in [
     ("Straw", 200.0, 200.0), ("Twig", 1000.0, 200.0), ("Branch", 600.0, 600.0),
@@ -153,12 +149,10 @@ test "fire takes 1.2, 2 and 3.6 s to run 400 along Straw, Twig and Branch" {
     tab.click(label)
     expect tab.texts(css(`[aria-pressed="true"]`)) == ["Draw", label]
     drag_through(tab, [(600.0, 200.0), (x, y)])
-    tab.click("Spots")
-    drag_through(tab, [(x, y)])
+    use_tool(tab, "Spots", [(x, y)])
   }
 
-  tab.click("Salamander")
-  drag_through(tab, [(600.0, 200.0)])
+  use_tool(tab, "Salamander", [(600.0, 200.0)])
   expect tab.texts(css(".spots li"))
     == ["2.40 s early.", "1.60 s early.", "In time (3.60 s as drawn)"]
 }
@@ -195,8 +189,7 @@ test "the timeline marks when each spot flares, and tells apart those that are o
 
 test "Escape drops a line that's being drawn, and a second finger can't take it over" {
   set_time_limit(120s)
-  tab = open_tab("/")
-  tab.click("Clear the floor")
+  tab = open_bare()
   tab.point_at(css("#floor"), 50.0, 50.0)
   tab.pointer_down()
   tab.point_at(css("#floor"), 200.0, 50.0)
@@ -210,7 +203,7 @@ test "Escape drops a line that's being drawn, and a second finger can't take it 
   tab.finger_up(finger: 2)
   tab.finger_move(css("#floor"), 200.0, 50.0)
   tab.finger_up()
-  expect tab.name_of(css("#floor")) == "The oven floor, with 1 line of kindling"
+  expect line_count(tab) == 1
   expect tab.color_at(css("#floor"), 120.0, 50.0).a == 255
   expect tab.color_at(css("#floor"), 120.0, 200.0).a == 0
 }
@@ -219,7 +212,7 @@ test "a drag that leaves the floor goes on along the wall" {
   set_time_limit(120s)
   arch: List<(F64, F64)> = [(300.0, 400.0), (300.0, -40.0), (700.0, -40.0), (700.0, 400.0)]
   tab = open_with([arch], (300.0, 400.0), [(700.0, 400.0)])
-  expect tab.name_of(css("#floor")) == "The oven floor, with 1 line of kindling"
+  expect line_count(tab) == 1
   expect summary(tab) == "1 of 1 spot will flare at 6.00 s."
 }
 

@@ -1,6 +1,6 @@
 // A double click in a box or a question does what one click does.
 import test_tabs { BrowserTab, css, open_tab, wait }
-import ./helpers { address_of, floor_of, keep_as, open_saved, open_with, shelf_names, summary }
+import ./helpers { address_of, floor_of, in_question, open_saved, open_with, shelf_names, summary }
 import ./rules/helpers as drawing
 import ./rules/patterns { Pattern }
 import ./rules/sketch { Sketch }
@@ -21,8 +21,6 @@ fn click_twice(tab: BrowserTab, target: Str, gap: Duration) {
   click_here(tab)
   wait(1s)
 }
-
-fn in_question(button: Str) -> Text { css("dialog.confirm button", text: button) }
 
 const hairpin_summary = "1 of 1 spot will flare at 10.20 s."
 const bare_summary = "The floor is bare. Draw something."

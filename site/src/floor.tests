@@ -1,7 +1,9 @@
 // What the canvas shows at each moment. It's clear wherever nothing is painted.
 import math { tau }
 import test_tabs { BrowserTab, TestColor, css, open_tab, wait }
-import ./helpers { drag_through, is_like, open_corner, open_tee, open_with, scale }
+import ./helpers {
+  drag_through, is_like, open_bare, open_corner, open_tee, open_with, scale, use_tool,
+}
 
 with test_tabs
 
@@ -25,12 +27,10 @@ fn band(tab: BrowserTab, from: Int) -> List<TestColor> {
 
 test "a flame leaves sparks behind it, and none ahead, and they die out" {
   set_time_limit(120s)
-  tab = open_tab("/")
-  tab.click("Clear the floor")
+  tab = open_bare()
   tab.click("Straw")
   drag_through(tab, [(200.0, 400.0), (1100.0, 400.0)])
-  tab.click("Salamander")
-  drag_through(tab, [(200.0, 400.0)])
+  use_tool(tab, "Salamander", [(200.0, 400.0)])
 
   // The flame is at 700, and its glow reaches neither band.
   tab.type("Time", "150")
@@ -161,9 +161,7 @@ fn begin_sweep(tab: BrowserTab) {
 
 test "on a phone, the eraser's trail covers the line that it takes" {
   set_time_limit(120s)
-  tab = open_tab("/")
-  tab.resize(390, 800)
-  tab.click("Clear the floor")
+  tab = open_bare(width: 390)
   drag_through(tab, [(600.0, 424.0), (800.0, 424.0)])
   begin_sweep(tab)
   expect opacity(tab, 300, 424) > 0
@@ -173,9 +171,7 @@ test "on a phone, the eraser's trail covers the line that it takes" {
 
 test "in any window, the eraser takes just the lines that its trail covers" {
   set_time_limit(120s)
-  tab = open_tab("/")
-  tab.resize(each(390, 560, 1280, 1800), 1200)
-  tab.click("Clear the floor")
+  tab = open_bare(width: each(390, 560, 1280, 1800), height: 1200)
   ends = [(400, 407), (550, 385), (700, 424), (850, 365)]
   for (x, y) in ends { drag_through(tab, [(F64(x), F64(y)), (F64(x + 80), F64(y))]) }
   begin_sweep(tab)

@@ -1,22 +1,11 @@
 // What presses and drags do, from the pointer to the floor.
 import test_tabs { BrowserTab, css, open_tab }
-import ./helpers { drag_through, floor_of, scale, summary }
+import ./helpers {
+  drag_through, floor_of, open_bare, scale, set_start_and_spots, summary, use_tool,
+}
 import ./rules/helpers as drawing
 
 with test_tabs
-
-fn open_bare() -> BrowserTab {
-  tab = open_tab("/")
-  tab.click("Clear the floor")
-  tab
-}
-
-fn set_start_and_spot(tab: BrowserTab, start: (F64, F64), spot: (F64, F64)) {
-  tab.click("Salamander")
-  drag_through(tab, [start])
-  tab.click("Spots")
-  drag_through(tab, [spot])
-}
 
 test "a line that's let go in the middle of the floor meets its reflection" {
   set_time_limit(120s)
@@ -24,7 +13,7 @@ test "a line that's let go in the middle of the floor meets its reflection" {
   drag_through(tab, [(300.0, 400.0), (596.0, 400.0), (600.0, 400.0)])
   expect floor_of(tab)?.strokes.map(it => it.tip()) == [drawing.at(600, 400)]
   tab.click("Mirror")
-  set_start_and_spot(tab, (300.0, 400.0), (900.0, 400.0))
+  set_start_and_spots(tab, (300.0, 400.0), [(900.0, 400.0)])
   expect summary(tab) == "1 of 1 spot will flare at 3.00 s."
 }
 
@@ -36,7 +25,7 @@ test "a Straw that's let go on another lights it, and a drag of 5 draws nothing"
   drag_through(tab, [(300.0, 400.0), (594.0, 400.0), (599.0, 400.0)])
   drag_through(tab, [(300.0, 700.0), (305.0, 700.0)])
   expect tab.is_visible("Drag to draw a line.") and floor_of(tab)?.strokes.size == 2
-  set_start_and_spot(tab, (300.0, 400.0), (600.0, 200.0))
+  set_start_and_spots(tab, (300.0, 400.0), [(600.0, 200.0)])
   expect summary(tab) == "1 of 1 spot will flare at 1.50 s."
 }
 
@@ -49,8 +38,7 @@ test "a line ends at the nearest whole unit, or on the wall if it's let go off t
 }
 
 fn open_candle(width: Int) -> BrowserTab {
-  tab = open_bare()
-  tab.resize(width, 800)
+  tab = open_bare(width: width)
   drag_through(tab, [(400.0, 597.0), (400.0, 300.0), (420.0, 300.0), (420.0, 597.0)])
   tab.click("Spots")
   tab
@@ -85,11 +73,9 @@ test "a press on another line removes a spot if it's inside the ring, as that's 
   // The ring reaches 12.2 units in the wide window, and 22.75 on the phone.
   (width, y, spots) =
     each((1280, 400, 0), (1280, 392, 0), (1280, 391, 2), (390, 382, 0), (390, 381, 2))
-  tab = open_bare()
-  tab.resize(width, 800)
+  tab = open_bare(width: width)
   for level in [F64(y), 404.0] { drag_through(tab, [(100.0, level), (900.0, level)]) }
-  tab.click("Spots")
-  drag_through(tab, [(500.0, 404.0)])
+  use_tool(tab, "Spots", [(500.0, 404.0)])
   expect floor_of(tab)?.spots == [drawing.at(500, 404)]
   drag_through(tab, [(500.0, F64(y))])
   expect floor_of(tab)?.spots.size == spots

@@ -20,6 +20,25 @@ pub fn drag_through(tab: BrowserTab, places: [(F64, F64)]) {
   tab.pointer_up()
 }
 
+pub fn use_tool(tab: BrowserTab, tool: Str, places: [(F64, F64)]) {
+  tab.click(tool)
+  drag_through(tab, places)
+}
+
+// The spots are marked in order, and Spots is left as the tool.
+pub fn set_start_and_spots(tab: BrowserTab, start: (F64, F64), spots: [(F64, F64)]) {
+  use_tool(tab, "Salamander", [start])
+  tab.click("Spots")
+  for place in spots { drag_through(tab, [place]) }
+}
+
+pub fn open_bare(width: Int = 1280, height: Int = 800) -> BrowserTab {
+  tab = open_tab("/")
+  tab.resize(width, height)
+  tab.click("Clear the floor")
+  tab
+}
+
 // Arms of 100 and 400 leave the salamander, and a third line touches neither. Each has a spot.
 pub fn open_corner() -> BrowserTab {
   open_with(
@@ -31,13 +50,9 @@ pub fn open_corner() -> BrowserTab {
 
 // Lays Twigs on a bare floor, puts the salamander on one, and marks the spots in order.
 pub fn open_with(lines: [List<(F64, F64)>], start: (F64, F64), spots: [(F64, F64)]) -> BrowserTab {
-  tab = open_tab("/")
-  tab.click("Clear the floor")
+  tab = open_bare()
   for corners in lines { drag_through(tab, corners) }
-  tab.click("Salamander")
-  drag_through(tab, [start])
-  tab.click("Spots")
-  for place in spots { drag_through(tab, [place]) }
+  set_start_and_spots(tab, start, spots)
   tab
 }
 
@@ -64,6 +79,15 @@ pub fn open_saved(sketch: Sketch, browser: Str = "tab") -> BrowserTab {
 // The person's own floor, as it's saved.
 pub fn floor_of(tab: BrowserTab) -> Sketch? { Sketch.from_saved(try tab.stored(:local, "sketch")) }
 
+// How many lines a screen reader is told that the floor has. This checks those words too.
+pub fn line_count(tab: BrowserTab) -> Int {
+  words = tab.name_of(css("#floor"))
+  count = words.words().list().filter_map(word => word.to_int()).first() else panic("no count")
+  expect words
+    == "The oven floor, with {count} {if count == 1 { "line" } else { "lines" }} of kindling"
+  count
+}
+
 pub fn summary(tab: BrowserTab) -> Text { tab.texts(css(".summary"))[0] }
 
 pub fn shelf_names(tab: BrowserTab) -> List<Text> { tab.texts(css(".shelf .name")) }
@@ -78,10 +102,10 @@ pub fn submit_name(tab: BrowserTab, name: Str) {
   tab.click("Keep it")
 }
 
-// Presses a button of the question that's being asked.
-pub fn answer(tab: BrowserTab, button: Str) {
-  tab.click(css("dialog.confirm button", text: button))
-}
+// A button of the question that's being asked.
+pub fn in_question(button: Str) -> Text { css("dialog.confirm button", text: button) }
+
+pub fn answer(tab: BrowserTab, button: Str) { tab.click(in_question(button)) }
 
 pub fn address_of(show: Keepsake) -> Text { "/#{link_to(show)}" }
 pub fn is_visiting(tab: BrowserTab) -> Bool { tab.is_visible("Back to my floor") }

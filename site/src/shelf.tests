@@ -1,6 +1,7 @@
 import test_tabs { BrowserTab, css, in_row, open_tab, wait }
 import ./helpers {
-  answer, drag_through, floor_of, keep_as, open_saved, open_with, shelf_names, submit_name, summary,
+  answer, floor_of, in_question, keep_as, open_saved, open_with, shelf_names, submit_name, summary,
+  use_tool,
 }
 import ./rules/helpers as drawing
 import ./rules/patterns { Pattern }
@@ -29,8 +30,7 @@ test "a kept show outlasts a reload, opens as one step, and isn't changed by lat
   expect floor_of(tab) == Pattern.tart.sketch() and tab.is_disabled("Undo")
   expect not tab.is_checked("Tune the thickness")
   tab.click("Redo")
-  tab.click("Erase")
-  drag_through(tab, [(500.0, 200.0)])
+  use_tool(tab, "Erase", [(500.0, 200.0)])
   expect floor_of(tab) == Sketch {}
   tab.click("Open")
   expect floor_of(tab) == drawing.corner()
@@ -191,7 +191,7 @@ test "a yes doesn't count for a show that another tab kept while the question wa
   wait(1s)
 
   // A double click is one answer, so it leaves the new question open.
-  first.double_click(css("dialog.confirm button", text: "Replace"))
+  first.double_click(in_question("Replace"))
   expect first.is_visible("Another tab has just kept a show by this name. It will be lost.")
   expect stored(first, "A")?.sketch == Pattern.tart.sketch()
 

@@ -1,21 +1,24 @@
 // What a person has made isn't lost.
 import test_tabs { BrowserTab, css, in_row, open_blank_tab, open_tab, wait }
-import ./helpers { answer, drag_through, floor_of, keep_as, open_corner, open_saved, shelf_names }
+import ./helpers {
+  answer, drag_through, floor_of, keep_as, line_count, open_bare, open_corner, open_saved,
+  shelf_names, summary, use_tool,
+}
 import ./rules/helpers as drawing
 
 with test_tabs
 
 // How many lines there are, how long they burn, and when each spot flares.
-fn report(tab: BrowserTab) -> List<Text> {
-  [tab.name_of(css("#floor"))] + tab.texts(css(".clock, .summary, .spots li"))
+fn report(tab: BrowserTab) -> (Int, List<Text>) {
+  (line_count(tab), tab.texts(css(".clock, .summary, .spots li")))
 }
 
 test "the lines, the salamander and the spots are still there after a reload" {
   set_time_limit(120s)
   tab = open_corner()
   tab.reload()
-  expect report(tab) == [
-    "The oven floor, with 2 lines of kindling",
+  expect line_count(tab) == 2
+  expect tab.texts(css(".clock, .summary, .spots li")) == [
     "0.00 s / 3.50 s",
     "2 of 3 spots will flare at 1.00 s.",
     "In time (0.50 s as drawn)",
@@ -40,11 +43,6 @@ fn make(tab: BrowserTab, change: Change) {
   }
 }
 
-fn use_tool(tab: BrowserTab, tool: Str, places: [(F64, F64)]) {
-  tab.click(tool)
-  drag_through(tab, places)
-}
-
 test "whichever way the floor was last changed, the next visit finds it so" {
   set_time_limit(120s)
   tab = open_corner()
@@ -61,8 +59,7 @@ test "two tabs share the floor, and one can get back what the other cleared" {
   set_time_limit(120s)
   first = open_corner()
   corner = report(first)
-  second = open_tab("/")
-  second.click("Clear the floor")
+  second = open_bare()
   wait(1s)
   expect first.is_visible("The floor is bare. Draw something.")
   first.click("Undo")
@@ -72,8 +69,7 @@ test "two tabs share the floor, and one can get back what the other cleared" {
 
 test "a line that's under way is added to what another tab has drawn meanwhile" {
   set_time_limit(120s)
-  first = open_tab("/")
-  first.click("Clear the floor")
+  first = open_bare()
   second = open_tab("/")
   first.point_at(css("#floor"), 50.0, 50.0)
   first.pointer_down()
@@ -82,9 +78,7 @@ test "a line that's under way is added to what another tab has drawn meanwhile" 
   wait(1s)
   first.pointer_up()
   wait(1s)
-  for tab in [first, second] {
-    expect report(tab)[0] == "The oven floor, with 2 lines of kindling"
-  }
+  for tab in [first, second] { expect line_count(tab) == 2 }
 }
 
 fn is_warned(tab: BrowserTab) -> Bool {
@@ -97,11 +91,11 @@ test "if the browser has no room, the page says so and the drawing goes on" {
   tab.set_storage_full(true)
   use_tool(tab, "Draw", [(700.0, 200.0), (700.0, 700.0)])
   expect is_warned(tab)
-  expect report(tab)[0] == "The oven floor, with 3 lines of kindling"
+  expect line_count(tab) == 3
   tab.set_storage_full(false)
   drag_through(tab, [(100.0, 100.0), (100.0, 700.0)])
   tab.reload()
-  expect report(tab)[0] == "The oven floor, with 4 lines of kindling"
+  expect line_count(tab) == 4
 }
 
 test "once Remove has made room, the floor is saved" {
@@ -118,8 +112,7 @@ test "once Remove has made room, the floor is saved" {
   answer(tab, "Remove")
   expect floor_of(tab)?.strokes.size == 3 and not is_warned(tab)
   tab.reload()
-  expect report(tab)[0] == "The oven floor, with 3 lines of kindling"
-    and shelf_names(tab).is_empty()
+  expect line_count(tab) == 3 and shelf_names(tab).is_empty()
 }
 
 type Room = removed | removed_in_another_tab | replaced
@@ -191,16 +184,16 @@ test "a line that's too much changes nothing: not the floor, what's saved, Undo 
   tab = open_tab("/")
   for label in ["Sheaf of wheat", "Birthday cake", "Rosette tart", "Undo"] { tab.click(label) }
   (cake, saved_cake) = (report(tab), tab.stored(:local, "sketch"))
-  expect cake.has("5 of 5 spots will flare at 5.84 s.") and saved_cake is not none
+  expect summary(tab) == "5 of 5 spots will flare at 5.84 s." and saved_cake is not none
 
   // Sweeps along one track pass the limit in few moves.
   scribble(tab, List.filled_by(46, i => (50 + 1100 * (i % 2), 100)))
   expect tab.is_visible(too_much)
   expect report(tab) == cake and tab.stored(:local, "sketch") == saved_cake
   tab.click("Redo")
-  expect report(tab)[2].starts_with("6 of 6 spots") and tab.is_disabled("Redo")
+  expect summary(tab).starts_with("6 of 6 spots") and tab.is_disabled("Redo")
   for label in ["Undo", "Undo"] { tab.click(label) }
-  expect report(tab)[0] == "The oven floor, with 76 lines of kindling"
+  expect line_count(tab) == 76
   tab.click("Redo")
   tab.reload()
   expect report(tab) == cake
@@ -208,21 +201,20 @@ test "a line that's too much changes nothing: not the floor, what's saved, Undo 
 
 test "150 sweeps across the floor are taken" {
   set_time_limit(120s)
-  tab = open_tab("/")
-  tab.click("Clear the floor")
+  tab = open_bare()
   scribble(tab, List.filled_by(151, i => (50 + 1100 * (i % 2), 100 + 4 * i)))
-  expect report(tab)[0] == "The oven floor, with 1 line of kindling"
+  expect line_count(tab) == 1
 }
 
 // gesture.tests does this with 900 sweeps, which take longer to open than a test's tab will wait.
 test "a floor that was saved over the limit opens, and can be drawn on once it's erased" {
   set_time_limit(120s)
   tab = open_saved(Sketch { strokes: [drawing.line(drawing.sweeps(250))] })
-  expect report(tab)[0] == "The oven floor, with 1 line of kindling"
+  expect line_count(tab) == 1
   use_tool(tab, "Erase", [(300.0, 200.0)])
   expect tab.is_visible("The floor is bare. Draw something.")
   scribble(tab, [(100, 100), (200, 100)])
-  expect report(tab)[0] == "The oven floor, with 1 line of kindling"
+  expect line_count(tab) == 1
 }
 
 test "a floor that's over the limit takes no line, but can be marked, lit and cleared" {
@@ -233,8 +225,8 @@ test "a floor that's over the limit takes no line, but can be marked, lit and cl
   expect tab.is_visible(too_much)
   use_tool(tab, "Salamander", [(300.0, 200.0)])
   use_tool(tab, "Spots", [(550.0, 237.0)])
-  expect report(tab)[2].starts_with("1 of 1 spot will flare")
-  expect Sketch.from_saved(tab.stored(:local, "sketch") else "")?.strokes == strokes
+  expect summary(tab).starts_with("1 of 1 spot will flare")
+  expect floor_of(tab)?.strokes == strokes
   tab.set_frame_rate(2)
   tab.click("Light it")
   wait(1s)

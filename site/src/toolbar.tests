@@ -1,6 +1,8 @@
 // The Mirror button.
 import test_tabs { BrowserTab, css, open_tab, wait }
-import ./helpers { drag_through, floor_of, keep_as, open_saved, open_with, summary }
+import ./helpers {
+  drag_through, floor_of, keep_as, line_count, open_bare, open_saved, open_with, summary, use_tool,
+}
 import ./rules/helpers as drawing { at, line }
 import ./rules/patterns { Pattern }
 
@@ -66,15 +68,13 @@ test "a copy has its line's thickness, is unlit if it touches nothing, and is er
   expect floor_of(tab)?.strokes == [straw, line([(1100, 100), (800, 100)], thickness: 3)]
   expect summary(tab) == "1 of 2 spots will flare at 0.90 s."
   expect tab.texts(css(".spots li"))[1] == "Unlit. No line joins it to the salamander."
-  tab.click("Erase")
-  drag_through(tab, [(950.0, 100.0)])
+  use_tool(tab, "Erase", [(950.0, 100.0)])
   expect floor_of(tab) == mine
 }
 
 test "Mirror is disabled on a bare floor, and needs no salamander or spots" {
   set_time_limit(120s)
-  tab = open_tab("/")
-  tab.click("Clear the floor")
+  tab = open_bare()
   expect tab.is_disabled("Mirror")
   drag_through(tab, [(600.0, 100.0), (600.0, 700.0)])
   drag_through(tab, [(500.0, 300.0), (700.0, 300.0)])
@@ -130,7 +130,7 @@ test "a line that's under way is added to what another tab has mirrored meanwhil
   first.pointer_up()
   wait(1s)
   for tab in [first, second] {
-    expect tab.name_of(css("#floor")) == "The oven floor, with 3 lines of kindling"
+    expect line_count(tab) == 3
     expect summary(tab) == "2 of 2 spots will flare at 2.50 s."
   }
 }

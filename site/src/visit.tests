@@ -1,7 +1,7 @@
 import test_tabs { BrowserTab, css, open_tab, wait }
 import ./helpers {
-  address_of, answer, drag_through, floor_of, is_visiting, keep_as, open_saved, shelf_names,
-  summary,
+  address_of, answer, drag_through, floor_of, is_visiting, keep_as, line_count, open_saved,
+  shelf_names, summary,
 }
 import ./rules/helpers as drawing
 import ./rules/patterns { Pattern }
@@ -10,7 +10,6 @@ import ./rules/sketch { Sketch }
 with test_tabs
 
 fn untuned_corner() -> Keepsake { drawing.named("Corner", drawing.corner(), is_tuned: false) }
-fn lines(tab: BrowserTab) -> Text { tab.name_of(css("#floor")) }
 
 const wheat_summary = "5 of 5 spots will flare at 4.86 s."
 
@@ -25,7 +24,7 @@ test "a visit shows the link's show and changes nothing, until a copy is edited"
   expect tab.texts(css("button:not(.icon)"))
     == ["Keep", "Edit a copy", "Back to my floor", "Light it"]
   drag_through(tab, [(100.0, 100.0), (400.0, 100.0)])
-  expect lines(tab) == "The oven floor, with 76 lines of kindling"
+  expect line_count(tab) == 76
   tab.click("Back to my floor")
   expect tab.address() == "/" and summary(tab) == "2 of 2 spots will flare at 1.00 s."
   expect floor_of(tab) == drawing.corner() and tab.is_disabled("Undo")

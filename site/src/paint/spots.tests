@@ -1,10 +1,9 @@
 // Reads the labels back from the canvas.
 import math { tau }
 import test_tabs { BrowserTab, TestColor, css, open_tab }
-import ../helpers { is_like, open_tee, open_with, scale }
+import ../helpers { floor_of, is_like, open_tee, open_with, scale }
 import ../labels { Pill, labels_for, pixel_for }
 import ../rules/patterns { Pattern }
-import ../rules/sketch { Sketch }
 import ../rules/weave { weave }
 
 with test_tabs
@@ -18,7 +17,7 @@ fn floor_pixels(tab: BrowserTab) -> Int {
 
 // The labels that the tab's floor should have.
 fn labels_in(tab: BrowserTab) -> List<Label> {
-  sketch = Sketch.from_saved(tab.stored(:local, "sketch") else "") else Pattern.cake.sketch()
+  sketch = floor_of(tab) else Pattern.cake.sketch()
   show =
     Show(weave(sketch.strokes), sketch.start, sketch.spots, tab.is_checked("Tune the thickness"))
   labels_for(show, pixel_for(floor_pixels(tab)))
