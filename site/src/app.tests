@@ -1,6 +1,6 @@
 import test_tabs { BrowserTab, css, open_tab, wait }
 import ./helpers {
-  drag_through, keep_as, line_count, open_bare, open_corner, open_with, scale, summary, use_tool,
+  candle, drag_through, keep_as, line_count, open_bare, open_corner, scale, summary, use_tool,
 }
 
 with test_tabs
@@ -54,38 +54,18 @@ test "a joined line turns to ash, an island stays as it is, and an edit rewinds 
   expect tab.value("Time") == "0"
 }
 
-test "a spot off the lines is refused, and erasing can be undone" {
-  set_time_limit(120s)
-  tab = open_corner()
-  drag_through(tab, [(900.0, 450.0)])
-  expect tab.is_visible("Put the spot on a line.")
-  use_tool(tab, "Erase", [(500.0, 650.0), (500.0, 750.0)])
-  expect tab.count(css(".spots li")) == 2
-  tab.click("Undo")
-  expect tab.count(css(".spots li")) == 3
-}
-
-test "an interrupted touch draws nothing" {
-  set_time_limit(120s)
-  tab = open_bare()
-  tab.finger_down(css("#floor"), 50.0, 50.0)
-  tab.finger_move(css("#floor"), 200.0, 90.0)
-  tab.cancel_touch()
-  expect tab.is_visible("The floor is bare. Draw something.") and tab.is_disabled("Light it")
-}
-
-// A table, and a narrow candle in one stroke, whose feet both touch it.
-fn open_candle() -> BrowserTab {
+// Both of the candle's feet touch the table, and the salamander is at the table's end.
+fn open_candle_on_table() -> BrowserTab {
   tab = open_bare(width: 1800, height: 1200)
   drag_through(tab, [(100.0, 600.0), (900.0, 600.0)])
-  drag_through(tab, [(400.0, 597.0), (400.0, 300.0), (420.0, 300.0), (420.0, 597.0)])
+  drag_through(tab, candle)
   use_tool(tab, "Salamander", [(100.0, 600.0)])
   tab
 }
 
 test "a flame climbs each side of a narrow candle" {
   set_time_limit(120s)
-  tab = open_candle()
+  tab = open_candle_on_table()
   unit = scale(tab)
   tab.type("Time", "250")
 
@@ -99,7 +79,7 @@ test "a flame climbs each side of a narrow candle" {
 
 test "spots on both sides of a narrow candle flare together" {
   set_time_limit(120s)
-  tab = open_candle()
+  tab = open_candle_on_table()
   tab.click("Spots")
   for place in [(400.0, 450.0), (420.0, 500.0)] { drag_through(tab, [place]) }
   expect tab.texts(css(".summary"))[0].starts_with("2 of 2 spots will flare at ")
@@ -187,35 +167,6 @@ test "the timeline marks when each spot flares, and tells apart those that are o
   expect marks(tab, ".marks .astray") == [11.0, 22.0]
 }
 
-test "Escape drops a line that's being drawn, and a second finger can't take it over" {
-  set_time_limit(120s)
-  tab = open_bare()
-  tab.point_at(css("#floor"), 50.0, 50.0)
-  tab.pointer_down()
-  tab.point_at(css("#floor"), 200.0, 50.0)
-  tab.press("escape")
-  tab.pointer_up()
-  expect summary(tab) == "The floor is bare. Draw something."
-
-  tab.finger_down(css("#floor"), 50.0, 50.0)
-  tab.finger_down(css("#floor"), 50.0, 200.0, finger: 2)
-  tab.finger_move(css("#floor"), 200.0, 200.0, finger: 2)
-  tab.finger_up(finger: 2)
-  tab.finger_move(css("#floor"), 200.0, 50.0)
-  tab.finger_up()
-  expect line_count(tab) == 1
-  expect tab.color_at(css("#floor"), 120.0, 50.0).a == 255
-  expect tab.color_at(css("#floor"), 120.0, 200.0).a == 0
-}
-
-test "a drag that leaves the floor goes on along the wall" {
-  set_time_limit(120s)
-  arch: List<(F64, F64)> = [(300.0, 400.0), (300.0, -40.0), (700.0, -40.0), (700.0, 400.0)]
-  tab = open_with([arch], (300.0, 400.0), [(700.0, 400.0)])
-  expect line_count(tab) == 1
-  expect summary(tab) == "1 of 1 spot will flare at 6.00 s."
-}
-
 // How tall the floor is, together with the play button and the timeline below it.
 fn stage_height(tab: BrowserTab) -> F64 {
   controls = tab.bounding_box(css(".transport"))
@@ -245,15 +196,20 @@ test "in a window of any shape, the floor keeps its own, and fits along with its
   }
 }
 
-test "the shelf leaves the floor as large and as high as it was without one" {
+// The header, the toolbar and the shelf could each take room from it, as buttons or shows are
+// added.
+test "on a laptop and a phone, the floor is wide and near the top, whatever is on the shelf" {
   set_time_limit(120s)
   tab = open_tab("/")
-  for name in ["A", "B", "W".repeat(40)] { keep_as(tab, name) }
-  for (width, floor_width, top) in [(1280, 864.0, 122.0), (390, 366.0, 245.5)] {
+  if each(false, true) {
+    for name in ["A", "B", "W".repeat(40)] { keep_as(tab, name) }
+  }
+
+  for (width, least_width, lowest_top) in [(1280, 864.0, 122.0), (390, 366.0, 245.5)] {
     tab.resize(width, 800)
     floor = tab.bounding_box(css("#floor"))
     page_top = tab.bounding_box(css("html")).y
-    expect floor.width >= floor_width and floor.y - page_top <= top
+    expect floor.width >= least_width and floor.y - page_top <= lowest_top
     expect not tab.overflows_horizontally(css("html"))
   }
 }

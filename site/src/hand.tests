@@ -1,7 +1,8 @@
 // What presses and drags do, from the pointer to the floor.
-import test_tabs { BrowserTab, css, open_tab }
+import test_tabs { BrowserTab, css }
 import ./helpers {
-  drag_through, floor_of, open_bare, scale, set_start_and_spots, summary, use_tool,
+  candle, drag_through, floor_of, line_count, open_bare, open_corner, open_with, scale,
+  set_start_and_spots, summary, use_tool,
 }
 import ./rules/helpers as drawing
 
@@ -37,9 +38,58 @@ test "a line ends at the nearest whole unit, or on the wall if it's let go off t
   expect floor_of(tab)?.strokes.map(it => it.tip()) == [drawing.at(503, 101), drawing.at(1200, 400)]
 }
 
-fn open_candle(width: Int) -> BrowserTab {
+test "an interrupted touch draws nothing" {
+  set_time_limit(120s)
+  tab = open_bare()
+  tab.finger_down(css("#floor"), 50.0, 50.0)
+  tab.finger_move(css("#floor"), 200.0, 90.0)
+  tab.cancel_touch()
+  expect tab.is_visible("The floor is bare. Draw something.") and tab.is_disabled("Light it")
+}
+
+test "Escape drops a line that's being drawn, and a second finger can't take it over" {
+  set_time_limit(120s)
+  tab = open_bare()
+  tab.point_at(css("#floor"), 50.0, 50.0)
+  tab.pointer_down()
+  tab.point_at(css("#floor"), 200.0, 50.0)
+  tab.press("escape")
+  tab.pointer_up()
+  expect summary(tab) == "The floor is bare. Draw something."
+
+  tab.finger_down(css("#floor"), 50.0, 50.0)
+  tab.finger_down(css("#floor"), 50.0, 200.0, finger: 2)
+  tab.finger_move(css("#floor"), 200.0, 200.0, finger: 2)
+  tab.finger_up(finger: 2)
+  tab.finger_move(css("#floor"), 200.0, 50.0)
+  tab.finger_up()
+  expect line_count(tab) == 1
+  expect tab.color_at(css("#floor"), 120.0, 50.0).a == 255
+  expect tab.color_at(css("#floor"), 120.0, 200.0).a == 0
+}
+
+test "a drag that leaves the floor goes on along the wall" {
+  set_time_limit(120s)
+  arch: List<(F64, F64)> = [(300.0, 400.0), (300.0, -40.0), (700.0, -40.0), (700.0, 400.0)]
+  tab = open_with([arch], (300.0, 400.0), [(700.0, 400.0)])
+  expect line_count(tab) == 1
+  expect summary(tab) == "1 of 1 spot will flare at 6.00 s."
+}
+
+test "a spot off the lines is refused, and erasing can be undone" {
+  set_time_limit(120s)
+  tab = open_corner()
+  drag_through(tab, [(900.0, 450.0)])
+  expect tab.is_visible("Put the spot on a line.")
+  use_tool(tab, "Erase", [(500.0, 650.0), (500.0, 750.0)])
+  expect tab.count(css(".spots li")) == 2
+  tab.click("Undo")
+  expect tab.count(css(".spots li")) == 3
+}
+
+fn open_candle_to_mark(width: Int) -> BrowserTab {
   tab = open_bare(width: width)
-  drag_through(tab, [(400.0, 597.0), (400.0, 300.0), (420.0, 300.0), (420.0, 597.0)])
+  drag_through(tab, candle)
   tab.click("Spots")
   tab
 }
@@ -53,14 +103,14 @@ fn tap(tab: BrowserTab, x: F64, y: F64) -> List<Int>? {
 
 test "on a phone, each side of a candle takes a spot, and a tap removes the one on its own side" {
   set_time_limit(120s)
-  tab = open_candle(390)
+  tab = open_candle_to_mark(390)
   expect tap(tab, 400.0, 450.0) == [400] and tap(tab, 420.0, 500.0) == [400, 420]
   expect tap(tab, 400.0, 480.0) == [420]
 }
 
 test "in a wide window, so do clicks that are side by side" {
   set_time_limit(120s)
-  tab = open_candle(1280)
+  tab = open_candle_to_mark(1280)
   for x in [400.0, 420.0] { drag_through(tab, [(x, 450.0)]) }
   expect floor_of(tab)?.spots.map(spot => spot.x) == [400, 420]
   drag_through(tab, [(420.0, 465.0)])

@@ -56,6 +56,11 @@ pub fn open_with(lines: [List<(F64, F64)>], start: (F64, F64), spots: [(F64, F64
   tab
 }
 
+// The corners of a narrow candle, whose sides are 20 apart.
+pub const candle: List<(F64, F64)> = [
+  (400.0, 597.0), (400.0, 300.0), (420.0, 300.0), (420.0, 597.0),
+]
+
 // A T and an island. Two spots are in time, and the others are late, early and unlit.
 pub fn open_tee() -> BrowserTab {
   open_with(

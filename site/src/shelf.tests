@@ -203,7 +203,7 @@ test "a yes doesn't count for a show that another tab kept while the question wa
 
 test "150 sweeps across the floor are kept, point for point" {
   set_time_limit(120s)
-  sweeps = drawing.line(List.filled_by(151, i => (50 + 1100 * (i % 2), 100 + 4 * i)))
+  sweeps = drawing.line(drawing.wide_sweeps())
   tab = open_saved(Sketch { strokes: [sweeps] })
   keep_as(tab, "Sweeps")
   expect stored(tab, "Sweeps") == drawing.named("Sweeps", Sketch { strokes: [sweeps] })

@@ -202,7 +202,7 @@ test "a line that's too much changes nothing: not the floor, what's saved, Undo 
 test "150 sweeps across the floor are taken" {
   set_time_limit(120s)
   tab = open_bare()
-  scribble(tab, List.filled_by(151, i => (50 + 1100 * (i % 2), 100 + 4 * i)))
+  scribble(tab, drawing.wide_sweeps())
   expect line_count(tab) == 1
 }
 

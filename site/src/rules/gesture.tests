@@ -1,6 +1,6 @@
 import json
 import random
-import ./helpers { at, line, sweeps }
+import ./helpers { at, line, sweeps, wide_sweeps }
 import ./patterns { Pattern }
 
 const reach = 20
@@ -88,7 +88,7 @@ test "as thirty lines, its first five are taken, but not all" {
 }
 
 test "150 sweeps across the floor are taken" {
-  corners = List.filled_by(151, i => (50 + 1100 * (i % 2), 100 + 4 * i))
+  corners = wide_sweeps()
   expect lay(Sketch {}, corners) == :changed(Sketch { strokes: [line(corners)] })
 }
 

@@ -30,6 +30,15 @@ pub fn sweeps(count: Size) -> List<(Int, Int)> {
   List.filled_by(count + 1, i => (300 + 250 * (i % 2), 200 + 37 * i % 250))
 }
 
+// The corners of 150 quick sweeps across the whole floor, which are just within the limit.
+pub fn wide_sweeps() -> List<(Int, Int)> {
+  List.filled_by(151, i => (50 + 1100 * (i % 2), 100 + 4 * i))
+}
+
+// All of its steps end in one square, so its load is the square of ten times their number. That
+// goes for its reflection too.
+pub fn knot(steps: Size) -> Stroke { line(List.filled_by(steps + 1, i => (1 + i % 2 * 8, 0))) }
+
 // The tick at which one point catches, as drawn, when the fire is lit at another.
 pub fn arrival(strokes: [Stroke], from: Point, to: Point) -> Int? {
   network = weave(strokes)

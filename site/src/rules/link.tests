@@ -1,4 +1,4 @@
-import ./helpers { at, corner, line, named, sweeps }
+import ./helpers { at, corner, line, named, sweeps, wide_sweeps }
 import ./patterns { Pattern }
 import ./stroke { Stroke, Thickness }
 
@@ -27,7 +27,7 @@ test "a picture's link is plain and short, under the largest name too" (pattern:
 }
 
 test "a long line, and lines from corner to corner, come back point for point" {
-  sweeping = [line(List.filled_by(151, i => (50 + 1100 * (i % 2), 100 + 4 * i)))]
+  sweeping = [line(wide_sweeps())]
   crossed = [line([(0, 0), (1200, 800)], 3), line([(0, 800), (1200, 0)], 9)]
   for sketch in [Sketch { strokes: sweeping }, Sketch { strokes: crossed }] {
     show = named("Lines", sketch)

@@ -1,4 +1,4 @@
-import ./helpers { line }
+import ./helpers { knot, line }
 
 // Two of the three squares have one neighbor, and the one between them has two.
 expect load_of([line([(0, 0), (30, 0)])]) == 10 * 20 + 10 * 30 + 10 * 20
@@ -30,9 +30,6 @@ test "the load is that of each pair of steps that lie close, and erasing a line 
     expect load_of(strokes[..i] + strokes[i + 1..]) <= load_of(strokes)
   }
 }
-
-// All of its steps end in one square, so its load is the square of ten times their number.
-fn knot(steps: Size) -> Stroke { line(List.filled_by(steps + 1, i => (i % 2 * 8, 0))) }
 
 expect not is_too_much([knot(632)])
 expect is_too_much([knot(633)])

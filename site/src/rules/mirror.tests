@@ -1,5 +1,5 @@
 import json
-import ./helpers { at, corner, line, sweeps }
+import ./helpers { at, corner, knot, line, sweeps }
 
 const matched = Outcome.refused("Both sides already match.")
 const too_much = Outcome.refused("That's too much kindling. Erase some first.")
@@ -60,9 +60,6 @@ test "only the twins that are missing count toward the eight spots" {
   expect mirror(spots_across([700, 510, 520, 600, 530]))
     == :refused("A finale has at most 8 spots. Mirror would make 9, so remove some first.")
 }
-
-// All of its steps end in one square, so its load is the square of ten times their number.
-fn knot(steps: Size) -> Stroke { line(List.filled_by(steps + 1, i => (1 + i % 2 * 8, 0))) }
 
 expect mirror(Sketch { strokes: [knot(447)] }) is :changed(_)
 expect mirror(Sketch { strokes: [knot(448)] }) == too_much
