@@ -1,6 +1,7 @@
 import test_tabs { BrowserTab, css, open_tab, wait }
 import ./helpers {
-  candle, drag_through, keep_as, line_count, open_bare, open_corner, scale, summary, use_tool,
+  candle, chosen, drag_through, keep_as, line_count, open_bare, open_corner, scale, summary,
+  use_tool,
 }
 
 with test_tabs
@@ -22,6 +23,19 @@ test "the show plays, pauses, ends and can be lit again" {
   wait(1s)
   tab.click("Rewind")
   expect tab.value("Time") == "0" and tab.is_visible("Light it")
+}
+
+test "the panel says what a show still needs" {
+  set_time_limit(120s)
+  tab = open_bare()
+  drag_through(tab, [(100.0, 100.0), (500.0, 100.0)])
+  expect summary(tab) == "Choose Salamander, and put it on a line." and tab.is_disabled("Light it")
+  use_tool(tab, "Salamander", [(100.0, 100.0)])
+  expect summary(tab) == "Choose Spots, and mark a few for the finale."
+  expect tab.texts(css(".clock")) == ["0.00 s / 4.50 s"]
+  use_tool(tab, "Draw", [(100.0, 700.0), (500.0, 700.0)])
+  use_tool(tab, "Spots", [(500.0, 700.0)])
+  expect summary(tab) == "The fire reaches none of the spots."
 }
 
 test "spots are brought into time, and those that can't be are pointed out" {
@@ -127,7 +141,7 @@ test "fire takes 1.2, 2 and 3.6 s to run 400 along Straw, Twig and Branch" {
   ] {
     // Choosing a thickness goes back to drawing, from whichever tool it was.
     tab.click(label)
-    expect tab.texts(css(`[aria-pressed="true"]`)) == ["Draw", label]
+    expect chosen(tab) == ["Draw", label]
     drag_through(tab, [(600.0, 200.0), (x, y)])
     use_tool(tab, "Spots", [(x, y)])
   }

@@ -5,6 +5,7 @@ import ./helpers {
   set_start_and_spots, summary, use_tool,
 }
 import ./rules/helpers as drawing
+import ./rules/sketch { Sketch }
 
 with test_tabs
 
@@ -87,6 +88,33 @@ test "a spot off the lines is refused, and erasing can be undone" {
   expect tab.count(css(".spots li")) == 3
 }
 
+test "a press reaches 18 pixels from a line, but from 20 to 60 units" {
+  set_time_limit(120s)
+  (width, height, farthest) =
+    each((1280, 800, 425.0), (390, 800, 459.0), (320, 800, 460.0), (1920, 1200, 420.0))
+  tab = open_bare(width: width, height: height)
+  drag_through(tab, [(100.0, 400.0), (900.0, 400.0)])
+  use_tool(tab, "Salamander", [(500.0, farthest + 1.0)])
+  expect tab.is_visible("Put the salamander on a line.") and floor_of(tab)?.start is none
+  drag_through(tab, [(500.0, farthest)])
+  expect floor_of(tab)?.start == drawing.at(500, 400)
+}
+
+test "a right click does nothing, and a left one that erases nothing only rewinds" {
+  set_time_limit(120s)
+  tab = open_with([[(100.0, 400.0), (900.0, 400.0)]], (100.0, 400.0), [(900.0, 400.0)])
+  before = floor_of(tab) else panic("the floor wasn't saved")
+  tab.click("Erase")
+  tab.type("Time", "100")
+  tab.point_at(css("#floor"), 500.0 * scale(tab), 400.0 * scale(tab))
+  tab.right_click(css("#floor"))
+  expect floor_of(tab) == before and tab.texts(css(".clock")) == ["1.00 s / 6.50 s"]
+  drag_through(tab, [(600.0, 700.0)])
+  expect floor_of(tab) == before and tab.texts(css(".clock")) == ["0.00 s / 6.50 s"]
+  tab.click("Undo")
+  expect floor_of(tab) == Sketch { ..before, spots: [] }
+}
+
 fn open_candle_to_mark(width: Int) -> BrowserTab {
   tab = open_bare(width: width)
   drag_through(tab, candle)
@@ -128,5 +156,21 @@ test "a press on another line removes a spot if it's inside the ring, as that's 
   use_tool(tab, "Spots", [(500.0, 404.0)])
   expect floor_of(tab)?.spots == [drawing.at(500, 404)]
   drag_through(tab, [(500.0, F64(y))])
+  expect floor_of(tab)?.spots.size == spots
+}
+
+test "if the window shrinks during a press, its reach stays, but a ring counts as it's now painted" {
+  set_time_limit(120s)
+
+  // The reach is 25 units in the wide window, and the ring grows from 12.2 to 22.75.
+  (y, spots) = each((384.0, 0), (358.0, 1))
+  tab = open_bare()
+  for level in [384.0, 404.0] { drag_through(tab, [(100.0, level), (900.0, level)]) }
+  use_tool(tab, "Spots", [(500.0, 404.0)])
+  tab.point_at(css("#floor"), 500.0 * scale(tab), y * scale(tab))
+  tab.pointer_down()
+  tab.resize(390, 800)
+  tab.point_at(css("#floor"), 500.0 * scale(tab), y * scale(tab))
+  tab.pointer_up()
   expect floor_of(tab)?.spots.size == spots
 }

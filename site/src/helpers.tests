@@ -95,6 +95,9 @@ pub fn line_count(tab: BrowserTab) -> Int {
 
 pub fn summary(tab: BrowserTab) -> Text { tab.texts(css(".summary"))[0] }
 
+// The tool and the thickness that are chosen.
+pub fn chosen(tab: BrowserTab) -> List<Text> { tab.texts(css(`[aria-pressed="true"]`)) }
+
 pub fn shelf_names(tab: BrowserTab) -> List<Text> { tab.texts(css(".shelf .name")) }
 
 pub fn keep_as(tab: BrowserTab, name: Str) {

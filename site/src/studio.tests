@@ -55,6 +55,19 @@ test "whichever way the floor was last changed, the next visit finds it so" {
   expect report(open_tab("/")) == after
 }
 
+test "Undo goes back 100 steps, and no more" {
+  set_time_limit(120s)
+  tab = open_bare()
+  for i in 0..101 {
+    (x, y) = (F64(50 + i % 11 * 100), F64(50 + i / 11 * 70))
+    drag_through(tab, [(x, y), (x + 20.0, y)])
+  }
+
+  expect line_count(tab) == 101
+  for _ in 0..100 { tab.click("Undo") }
+  expect line_count(tab) == 1 and tab.is_disabled("Undo")
+}
+
 test "two tabs share the floor, and one can get back what the other cleared" {
   set_time_limit(120s)
   first = open_corner()

@@ -1,12 +1,27 @@
-// The Mirror button.
+// The choice of tool and thickness, and the Mirror button.
 import test_tabs { BrowserTab, css, open_tab, wait }
 import ./helpers {
-  drag_through, floor_of, keep_as, line_count, open_bare, open_saved, open_with, summary, use_tool,
+  chosen, drag_through, floor_of, keep_as, line_count, open_bare, open_saved, open_with, summary,
+  use_tool,
 }
 import ./rules/helpers as drawing { at, line }
 import ./rules/patterns { Pattern }
 
 with test_tabs
+
+test "a picture keeps the tool, Clear the floor goes back to Draw, and a reload to Twig too" {
+  set_time_limit(120s)
+  tab = open_tab("/")
+  for button in ["Branch", "Erase"] { tab.click(button) }
+  expect tab.is_visible("Press a line, or drag across several, to sweep them away.")
+  tab.click("Sheaf of wheat")
+  expect chosen(tab) == ["Erase", "Branch"]
+  tab.click("Clear the floor")
+  expect chosen(tab) == ["Draw", "Branch"]
+  tab.click("Spots")
+  tab.reload()
+  expect chosen(tab) == ["Draw", "Twig"]
+}
 
 // It rises from the salamander, in the middle of the floor, and turns left to a spot.
 fn open_half() -> BrowserTab {

@@ -18,8 +18,12 @@ fn open_line() -> BrowserTab {
   open_with([[(100.0, 100.0), (500.0, 100.0)]], (100.0, 100.0), [(500.0, 100.0)])
 }
 
-fn edit_the_wheat(tab: BrowserTab) {
+fn visit_the_wheat(tab: BrowserTab) {
   tab.visit(address_of(drawing.named("Harvest", Pattern.wheat.sketch())))
+}
+
+fn edit_the_wheat(tab: BrowserTab) {
+  visit_the_wheat(tab)
   tab.click("Edit a copy")
 }
 
@@ -41,6 +45,23 @@ test "Edit a copy asks before it replaces a drawing that isn't kept" {
   expect tab.address() == "/" and floor_of(tab) == Pattern.wheat.sketch()
   tab.click("Undo")
   expect summary(tab) == line_summary
+}
+
+test "a double click on Back to my floor lays out no picture, and on Edit a copy answers nothing" {
+  set_time_limit(120s)
+  tab = open_line()
+  mine = floor_of(tab)
+  visit_the_wheat(tab)
+  back = tab.bounding_box("Back to my floor")
+  tab.double_click("Back to my floor")
+  expect summary(tab) == line_summary
+  tart = tab.bounding_box("Rosette tart")
+  expect tart.x < back.x + back.width / 2.0 < tart.x + tart.width and tart.overlaps(back)
+
+  wait(1s)
+  visit_the_wheat(tab)
+  tab.double_click("Edit a copy")
+  expect tab.is_visible(question) and floor_of(tab) == mine
 }
 
 test "if the visit ends or changes during the question, nothing is replaced" {

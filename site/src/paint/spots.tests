@@ -1,4 +1,4 @@
-// Reads the labels back from the canvas.
+// Reads the rings and labels back from the canvas.
 import math { tau }
 import test_tabs { BrowserTab, TestColor, css, open_tab }
 import ../helpers { floor_of, is_like, open_tee, open_with, scale }
@@ -10,6 +10,17 @@ with test_tabs
 
 const gold = TestColor { r: 0xff, g: 0xe2, b: 0xa0, a: 255 }
 const blue = TestColor { r: 0x8f, g: 0xd0, b: 0xff, a: 255 }
+
+test "a spot's ring is a thin gold line, about 11 units from its middle" {
+  set_time_limit(120s)
+  tab = open_with([[(100.0, 400.0), (900.0, 400.0)]], (100.0, 400.0), [(500.0, 400.0)])
+  unit = scale(tab)
+  colors = [409.0, 411.0, 414.0].map(y => tab.color_at(css("#floor"), 500.0 * unit, y * unit))
+  expect colors[1].a > 200 and is_like(TestColor { ..colors[1], a: 255 }, gold)
+
+  // To each side of it there's only the line's faint, orange glow.
+  expect [colors[0], colors[2]].all(color => 0 < color.a < 40 and color.g < 150)
+}
 
 fn floor_pixels(tab: BrowserTab) -> Int {
   tab.bounding_box(css("#floor")).width.round().to_int_clamped()
