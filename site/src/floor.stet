@@ -1,7 +1,7 @@
 // The canvas.
 import browser
 import ./hand
-import ./labels { labels_for, pixel_for }
+import ./labels { labels_for }
 import ./paint/brush { Vector, disc, ring, streak }
 import ./paint/lines { kindling_color }
 import ./paint/scene { paint_scene }
@@ -9,6 +9,7 @@ import ./paint/spots { paint_labels }
 import ./playback
 import ./posture { heading_on }
 import ./rules/gesture { eraser_radius }
+import ./rules/page_scale { pixel_for }
 import ./rules/point { floor_height, floor_width }
 import ./stage
 

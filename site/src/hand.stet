@@ -1,8 +1,8 @@
 // The chosen tool, and the gesture that's under way.
 import widgets/toasts
-import ./labels { pixel_for, ring_radius }
 import ./playback
 import ./rules/gesture { Gesture }
+import ./rules/page_scale { pixel_for, ring_outer_radius }
 import ./rules/point { Point, floor_height, floor_width }
 import ./rules/stroke { Stroke, Thickness }
 import ./studio
@@ -70,7 +70,7 @@ pub fn release(event: PointerEvent) {
   if event.id != @pointer_id { return }
   finished = @held else return
   cancel()
-  ring = ring_radius * pixel_for(event.width.round().to_int_clamped())
+  ring = ring_outer_radius * pixel_for(event.width.round().to_int_clamped())
   match finished.let_go(place_of(event), studio.sketch, @reach, ring) {
     :changed(next) => studio.change_to(next)
     :refused(reason) => toasts.show(reason)

@@ -2,13 +2,11 @@
 // which is `pixel` of the floor's units.
 import math { pi, tau }
 import ./paint/brush { Vector }
+import ./rules/page_scale { ring_outer_radius }
 import ./rules/point { floor_height, floor_width }
 import ./rules/show { Show, Timing }
 
 part lemmas/labels
-
-// Labels keep their size on the page, so that they can be read on a phone, until it's very narrow.
-pub fn pixel_for(shown_width: Int) -> F64 { min(F64(floor_width) / F64(shown_width), 2.6) }
 
 // All that's within `radius` of a level line, which runs for `half` to each side of the center.
 pub data Pill { center: Vector, half: F64, radius: F64 }
@@ -30,10 +28,7 @@ fn Pill.gap_to_walls(self, floor: Vector) -> F64 {
 // `reach` is how far the label is from its spot if it has had to move, and 0 if it's at home.
 pub data Label { text: Text, spot: Vector, pill: Pill, reach: Int = 0 }
 
-// A spot's ring is this big, to its outer edge.
-pub const ring_radius = 8.75
-
-fn Label.ring(self) -> Pill { Pill { center: @spot, half: 0.0, radius: ring_radius } }
+fn Label.ring(self) -> Pill { Pill { center: @spot, half: 0.0, radius: ring_outer_radius } }
 
 pub data Pointer { from: Vector, to: Vector }
 
@@ -43,7 +38,7 @@ pub fn Label.pointer(self) -> Pointer? {
   Pill { center, half, .. } = @pill
   to = Vector { x: @spot.x.clamp(center.x - half, center.x + half), y: center.y }
   way = to - @spot
-  Pointer { from: @spot + way * (ring_radius / way.x.hypot(way.y)), to }
+  Pointer { from: @spot + way * (ring_outer_radius / way.x.hypot(way.y)), to }
 }
 
 // It comes closest either beside an end of the pill, or as near as it gets to the pill's level.

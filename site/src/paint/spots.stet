@@ -1,6 +1,7 @@
 // Paints the spots' rings and labels. `pixel` is one of a label's pixels, in the floor's units.
 import browser
 import ../labels { Label, Pointer }
+import ../rules/page_scale { ring_radius, ring_width }
 import ../rules/show { Flare, Show }
 import ./brush { Vector, disc, ring, streak }
 import ./flames { age_of }
@@ -13,8 +14,9 @@ fn color_of(show: Show, flare: Flare) -> Str {
 
 pub fn paint_rings(pen: CanvasRenderingContext2D, show: Show, pixel: F64) {
   for flare in show.flares {
-    ring(pen, Vector.of(flare.place), 8.0 * pixel, 1.5 * pixel, color_of(show, flare))
-    disc(pen, Vector.of(flare.place), 3.0 * pixel, color_of(show, flare))
+    (center, color) = (Vector.of(flare.place), color_of(show, flare))
+    ring(pen, center, ring_radius * pixel, ring_width * pixel, color)
+    disc(pen, center, 3.0 * pixel, color)
   }
 }
 
