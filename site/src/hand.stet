@@ -1,5 +1,4 @@
 // The chosen tool, and the gesture that's under way.
-import widgets/toasts
 import ./playback
 import ./rules/gesture { Gesture }
 import ./rules/page_scale { pixel_for, ring_outer_radius }
@@ -71,10 +70,7 @@ pub fn release(event: PointerEvent) {
   finished = @held else return
   cancel()
   ring = ring_outer_radius * pixel_for(event.width.round().to_int_clamped())
-  match finished.let_go(place_of(event), studio.sketch, @reach, ring) {
-    :changed(next) => studio.change_to(next)
-    :refused(reason) => toasts.show(reason)
-  }
+  studio.apply(finished.let_go(place_of(event), studio.sketch, @reach, ring))
 }
 
 const reach_pixels = 18.0

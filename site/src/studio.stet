@@ -1,7 +1,9 @@
 // The person's own floor, with its history and its tuning switch.
 import storage
+import widgets/toasts
 import extra/undo { History }
 import ./rules/keepsake { Keepsake }
+import ./rules/outcome { Outcome }
 import ./rules/patterns { Pattern }
 import ./rules/sketch { Sketch }
 import ./shelf
@@ -56,6 +58,13 @@ pub fn read_floors() -> List<Sketch> {
 pub fn change_to(next: Sketch) {
   if next != @sketch { @history.record(@sketch) }
   @sketch = next
+}
+
+pub fn apply(outcome: Outcome) {
+  match outcome {
+    :changed(next) => change_to(next)
+    :refused(reason) => toasts.show(reason)
+  }
 }
 
 pub fn open(show: Keepsake) {

@@ -1,5 +1,4 @@
 import icons { Icon }
-import widgets/toasts
 import ./hand { Tool }
 import ./rules/mirror { mirror }
 import ./rules/sketch { Sketch }
@@ -31,7 +30,10 @@ pub view Toolbar() {
     </button>
     // These two wrap together, so that they're side by side in a window of any width.
     <div class="row">
-      <button disabled={studio.sketch.strokes.is_empty()} on.click={mirror_floor()}>
+      <button
+        disabled={studio.sketch.strokes.is_empty()}
+        on.click={studio.apply(mirror(studio.sketch))}
+      >
         "Mirror"
       </button>
       <button disabled={studio.sketch.strokes.is_empty()} on.click={clear_floor()}>
@@ -39,13 +41,6 @@ pub view Toolbar() {
       </button>
     </div>
   </div>
-}
-
-fn mirror_floor() {
-  match mirror(studio.sketch) {
-    :changed(next) => studio.change_to(next)
-    :refused(reason) => toasts.show(reason)
-  }
 }
 
 fn clear_floor() {

@@ -1,11 +1,11 @@
 // What a press, a drag and a release do to the sketch.
 import ./load { is_too_much, too_much_kindling }
+import ./outcome { Outcome }
 import ./point { Point }
 import ./sketch { Sketch, max_spots }
 import ./stroke { Stroke }
 
 pub type Gesture = drawing(Stroke) | erasing(Stroke) | placing_start(Point) | marking(Point)
-pub type Outcome = changed(Sketch) | refused(Text)
 
 // Shorter moves than this are the hand's tremor.
 const least_move = 5

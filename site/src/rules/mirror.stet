@@ -1,6 +1,6 @@
 // What Mirror adds to a sketch.
-import ./gesture { Outcome }
 import ./load { is_too_much, too_much_kindling }
+import ./outcome { Outcome }
 import ./point { Point }
 import ./sketch { Sketch, max_spots }
 import ./stroke { Stroke }
