@@ -56,7 +56,7 @@ fn paint_gesture(pen: CanvasRenderingContext2D) {
 
 // The eraser's trail covers all that it will take, even if it hasn't moved.
 fn paint_trail(pen: CanvasRenderingContext2D, path: [Vector]) {
-  (radius, color) = (F64(eraser_radius(hand.reach)), "#ffffff33")
+  (radius, color) = (F64(eraser_radius(hand.tolerance.reach)), "#ffffff33")
   if path.size == 1 {
     disc(pen, path[0], radius, color)
   } else {

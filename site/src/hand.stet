@@ -1,8 +1,8 @@
 // The chosen tool, and the gesture that's under way.
 import ./playback
 import ./rules/gesture { Gesture }
-import ./rules/page_scale { pixel_for, ring_outer_radius }
 import ./rules/point { Point, floor_height, floor_width }
+import ./rules/press { Tolerance }
 import ./rules/stroke { Stroke, Thickness }
 import ./studio
 import ./visit
@@ -18,8 +18,8 @@ pub var tool = Tool.draw
 pub var thickness: Thickness = 5
 pub var held: Gesture? = none
 
-// How far from a line that gesture may be, and still mean it. It's farther on a small screen.
-pub var reach = 0
+// How far off that gesture may be, as it was at the press.
+pub var tolerance = Tolerance(F64(floor_width))
 
 // Only the pointer that began a gesture can move or end it.
 var pointer_id = 0
@@ -52,7 +52,7 @@ pub fn press(event: PointerEvent) {
   playback.seek(0)
   place = place_of(event)
   @pointer_id = event.id
-  @reach = (reach_pixels * F64(floor_width) / event.width).to_int_clamped(20, 60)
+  @tolerance = Tolerance(event.width)
   @held = match @tool {
     :draw => Gesture.drawing(Stroke(@thickness, place))
     :erase => Gesture.erasing(Stroke(@thickness, place))
@@ -69,11 +69,8 @@ pub fn release(event: PointerEvent) {
   if event.id != @pointer_id { return }
   finished = @held else return
   cancel()
-  ring = ring_outer_radius * pixel_for(event.width.round().to_int_clamped())
-  studio.apply(finished.let_go(place_of(event), studio.sketch, @reach, ring))
+  studio.apply(finished.let_go(place_of(event), studio.sketch, @tolerance.resized(event.width)))
 }
-
-const reach_pixels = 18.0
 
 fn place_of(event: PointerEvent) -> Point {
   Point.nearest(

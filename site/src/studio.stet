@@ -1,7 +1,7 @@
 // The person's own floor, with its history and its tuning switch.
 import storage
-import widgets/toasts
 import extra/undo { History }
+import widgets/toasts
 import ./rules/keepsake { Keepsake }
 import ./rules/outcome { Outcome }
 import ./rules/patterns { Pattern }

@@ -2,7 +2,8 @@
 import ./load { is_too_much, too_much_kindling }
 import ./outcome { Outcome }
 import ./point { Point }
-import ./sketch { Sketch, max_spots }
+import ./press { Tolerance, put_salamander, snap, toggle_spot }
+import ./sketch { Sketch }
 import ./stroke { Stroke }
 
 pub type Gesture = drawing(Stroke) | erasing(Stroke) | placing_start(Point) | marking(Point)
@@ -24,9 +25,7 @@ fn extended(take path: Stroke, place: Point) -> Stroke {
   path
 }
 
-// `reach` is how far from a line the pointer may be, and still mean that line. `ring` is how far a
-// spot's ring is painted from its middle.
-pub fn Gesture.let_go(self, place: Point, before: Sketch, reach: Int, ring: F64) -> Outcome {
+pub fn Gesture.let_go(self, place: Point, before: Sketch, tolerance: Tolerance) -> Outcome {
   // A line keeps all that was drawn, and ends where it's let go.
   claim if self is :drawing(path) and result is :changed(after) {
     after.strokes.last() is some(line)
@@ -42,8 +41,8 @@ pub fn Gesture.let_go(self, place: Point, before: Sketch, reach: Int, ring: F64)
   }
 
   match self {
-    :drawing(path) => Gesture.drawing(ended(path, place)).finish(before, reach, ring)
-    else => @finish(before, reach, ring)
+    :drawing(path) => Gesture.drawing(ended(path, place)).finish(before, tolerance)
+    else => @finish(before, tolerance)
   }
 }
 
@@ -54,7 +53,7 @@ fn ended(take path: Stroke, place: Point) -> Stroke {
   path
 }
 
-fn Gesture.finish(self, before: Sketch, reach: Int, ring: F64) -> Outcome {
+fn Gesture.finish(self, before: Sketch, tolerance: Tolerance) -> Outcome {
   claim if before.is_tidy() and result is :changed(after) { after.is_tidy() }
 
   // Only drawing and erasing change the lines, and drawing only adds one.
@@ -79,9 +78,9 @@ fn Gesture.finish(self, before: Sketch, reach: Int, ring: F64) -> Outcome {
     every lost in before.spots {
       after.spots.has(lost)
         or (after.spots == before.spots.filter(it => it != lost)
-          and lost.is_within(reach, place)
-          and (lost.distance(place) <= ring
-            or before.snap(place, reach) is some(pressed)
+          and lost.is_within(tolerance.reach, place)
+          and (lost.distance(place) <= tolerance.ring
+            or snap(before, place, tolerance.reach) is some(pressed)
               and before.strokes.any(line => line.points.has(pressed) and line.points.has(lost))))
     }
   }
@@ -90,12 +89,9 @@ fn Gesture.finish(self, before: Sketch, reach: Int, ring: F64) -> Outcome {
     :drawing(path) if path.points.size < 2 => :refused("Drag to draw a line.")
     :drawing(path) if is_too_much(before.strokes + [path]) => :refused(too_much_kindling)
     :drawing(path) => :changed(Sketch { ..before, strokes: before.strokes + [path] })
-    :erasing(path) => :changed(erase(before, path, eraser_radius(reach)))
-    :placing_start(place) => {
-      start = before.snap(place, reach) else return :refused("Put the salamander on a line.")
-      :changed(Sketch { ..before, start })
-    }
-    :marking(place) => toggle_spot(before, place, reach, ring)
+    :erasing(path) => :changed(erase(before, path, eraser_radius(tolerance.reach)))
+    :placing_start(place) => put_salamander(before, place, tolerance.reach)
+    :marking(place) => toggle_spot(before, place, tolerance)
   }
 }
 
@@ -108,19 +104,4 @@ fn erase(before: Sketch, path: Stroke, radius: Int) -> Sketch {
   }
 
   before.without_strokes(touched)
-}
-
-fn toggle_spot(before: Sketch, place: Point, reach: Int, ring: F64) -> Outcome {
-  spot = before.snap(place, reach) else return :refused("Put the spot on a line.")
-  meant = before.spots.filter(it => {
-    it.is_within(reach, place)
-      and (it == spot or it.distance(place) <= ring or before.leads_to(it, place, reach))
-  })
-
-  if meant.min_by(it => it.distance_squared(place)) is some(closest) {
-    return :changed(Sketch { ..before, spots: before.spots.filter(it => it != closest) })
-  }
-
-  if before.spots.size >= max_spots { return :refused("A finale has at most {max_spots} spots.") }
-  :changed(Sketch { ..before, spots: before.spots + [spot] })
 }

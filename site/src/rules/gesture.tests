@@ -3,8 +3,7 @@ import random
 import ./helpers { at, line, sweeps, wide_sweeps }
 import ./patterns { Pattern }
 
-const reach = 20
-const ring = 9.0
+const tolerance = Tolerance { reach: 20, ring: 9.0 }
 
 // The salamander and one spot are on the upper line, and the other spot is on the lower.
 fn shelves() -> Sketch {
@@ -19,7 +18,7 @@ fn shelves() -> Sketch {
 fn dragged(before: Sketch, press: Gesture, places: [Point]) -> Outcome {
   var gesture = press
   for place in places { gesture = gesture.moved_to(place) }
-  gesture.let_go(places[places.size - 1], before, reach, ring)
+  gesture.let_go(places[places.size - 1], before, tolerance)
 }
 
 fn draw(before: Sketch, places: [Point]) -> Outcome {
@@ -56,7 +55,7 @@ test "any drag that gets more than 5 from its start draws a line to where it's l
   for (x, y) in moves { gesture = gesture.moved_to(at(x, y)) }
 
   // The page may hear of no move to the place of the release.
-  outcome = gesture.let_go(end, Sketch {}, reach, ring)
+  outcome = gesture.let_go(end, Sketch {}, tolerance)
   if (moves + [last]).all(((x, y)) => at(x, y).distance(start) <= 5.0) {
     expect outcome == :refused("Drag to draw a line.")
   } else {
@@ -68,7 +67,7 @@ test "any drag that gets more than 5 from its start draws a line to where it's l
 const too_much = Outcome.refused("That's too much kindling. Erase some first.")
 
 fn lay(before: Sketch, corners: [(Int, Int)]) -> Outcome {
-  Gesture.drawing(line(corners)).finish(before, reach, ring)
+  Gesture.drawing(line(corners)).finish(before, tolerance)
 }
 
 test "a scribble of 900 sweeps is refused" {
@@ -197,7 +196,7 @@ test "a press removes the spot that a slow model says, or else marks one" (
   for _ in 0..30 {
     aim = points[rng.below(points.size)]
     place = at(aim.x + rng.below(31) - 15, aim.y + rng.below(31) - 15)
-    marked = sketch.snap(place, near) else panic("the press is near a line")
+    marked = snap(sketch, place, near) else panic("the press is near a line")
     walk = walks[if strokes[0].points.has(marked) { 0 } else { 1 }]
     gone = sketch.spots
       .filter(it => it.distance(place) <= F64(near))
@@ -207,7 +206,7 @@ test "a press removes the spot that a slow model says, or else marks one" (
       )
       .min_by(it => it.distance(place))
 
-    outcome = Gesture.marking(place).let_go(place, sketch, near, inside)
+    outcome = Gesture.marking(place).let_go(place, sketch, Tolerance { reach: near, ring: inside })
     if gone is none and sketch.spots.size == 8 {
       expect outcome == :refused("A finale has at most 8 spots.")
       continue

@@ -1,5 +1,5 @@
-// Rings and labels keep their size on the page, so that they can be read on a phone, until it's very
-// narrow. So they're measured in pixels of their own, and not in the floor's units.
+// Rings and labels keep their size on the page, so that they can be read on a phone, until it's
+// very narrow. So they're measured in pixels of their own, and not in the floor's units.
 import ./point { floor_width }
 
 // How many of the floor's units there are to one of those pixels, if it's shown this wide.

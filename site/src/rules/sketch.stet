@@ -1,7 +1,6 @@
 // All that a person has put on the oven floor. Everything else is worked out from it.
 import json { Json }
 import ./point { Point }
-import ./segment { Segment, segments_of }
 import ./stroke { Stroke }
 
 pub const max_spots = 8
@@ -24,78 +23,6 @@ pub fn Sketch.is_tidy(self) -> Bool {
     and (if @start is some(start) { @has_kindling_at(start) } else { true })
     and @spots.size <= max_spots  // This comes first, since a link may have any number.
     and @spots.all(spot => @has_kindling_at(spot) and @spots.count(other => other == spot) == 1)
-}
-
-// The point that a press means, if any is within reach: the closest one of the line whose edge is
-// closest. The salamander and the spots stand on such points.
-pub fn Sketch.snap(self, place: Point, reach: Int) -> Point? {
-  claim if result is none {
-    @strokes.all(stroke => not stroke.passes_within(reach, place))
-  }
-
-  claim if result is some(point) { @has_kindling_at(point) and point.is_within(reach, place) }
-
-  @best_foothold(place, reach).map(it => it.point)
-}
-
-// Whether the line that a press means leads to this point in no more than `reach`. Where lines
-// share the point that it means, and are as close, it means each of them.
-pub fn Sketch.leads_to(self, target: Point, place: Point, reach: Int) -> Bool {
-  best = @best_foothold(place, reach) else return false
-  @strokes.any(stroke => {
-    stroke.points.has(target)
-      and footholds_on(stroke, place, reach).has(best)
-      and ways_along(stroke, place, target).any(way => way <= F64(reach))
-  })
-}
-
-fn Sketch.best_foothold(self, place: Point, reach: Int) -> Foothold? {
-  @strokes
-    .flat_map(stroke => footholds_on(stroke, place, reach))
-    .min_by(it => (it.gap, it.point.distance_squared(place)))
-}
-
-// How far it is along a line to one of its points, from where the line is closest to a place. There
-// are several ways if it passes either of those twice, or ends where it began.
-fn ways_along(stroke: Stroke, place: Point, target: Point) -> List<F64> {
-  segments = segments_of([stroke])
-  closest = segments.map(it => it.closest_to(place).distance_squared(place)).min()
-  var length = 0.0, starts = List<F64>(), ends = List<F64>()
-  if stroke.points[0] == target { ends.push(0.0) }
-  for segment in segments {
-    foot = segment.closest_to(place)
-    if foot.distance_squared(place) == closest { starts.push(length + segment.from.distance(foot)) }
-    length += segment.from.distance(segment.to)
-    if segment.to == target { ends.push(length) }
-  }
-
-  ways = starts.flat_map(start => ends.map(end => (end - start).abs()))
-  if stroke.tip() == stroke.points[0] { ways + ways.map(way => length - way) } else { ways }
-}
-
-// A point of a line, and how far a press is from the kindling that runs to and from that point.
-data Foothold { point: Point, gap: F64 }
-
-fn footholds_on(stroke: Stroke, place: Point, reach: Int) -> List<Foothold> {
-  claim if result.is_empty() { not stroke.passes_within(reach, place) }
-  claim every it in result {
-    stroke.points.has(it.point) and it.point.is_within(reach, place)
-  }
-
-  var footholds = List<Foothold>()
-  for i, point in stroke.points {
-    invariant if footholds.is_empty() {
-      every earlier in stroke.points[..i] { not earlier.is_within(reach, place) }
-    }
-
-    if not point.is_within(reach, place) { continue }
-    thickness = stroke.thickness
-    before = Segment { from: stroke.points.get(i - 1) else point, to: point, thickness }
-    after = Segment { from: point, to: stroke.points.get(i + 1) else point, thickness }
-    footholds.push(Foothold { point, gap: min(before.gap_to(place), after.gap_to(place)) })
-  }
-
-  footholds
 }
 
 pub fn Sketch.has_kindling_at(self, place: Point) -> Bool {

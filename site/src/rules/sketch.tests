@@ -9,9 +9,6 @@ fn cross() -> Sketch {
   }
 }
 
-expect cross().snap(at(42, 110), 20) == at(40, 100)
-expect cross().snap(at(42, 130), 20) is none
-
 test "erasing a line takes away what stood only on that line" {
   rest = cross().without_strokes(Set.of([0]))
   expect rest.strokes == [line([(100, 0), (100, 200)])]

@@ -3,6 +3,7 @@
 import random
 import ./helpers { arrival, at, line }
 import ./point { Point }
+import ./press { snap }
 import ./show { Show }
 import ./sketch { Sketch }
 import ./stroke { Stroke, Thickness }
@@ -261,10 +262,10 @@ test "a press on a line snaps to that part of it, or to a line that touches it t
   for pressed in pieces {
     middle = pressed.place_at(rng.float())
     width = F64(pressed.thickness)
-    press =
+    place =
       Point.nearest(middle.x + (rng.float() - 0.5) * width, middle.y + (rng.float() - 0.5) * width)
-    if pressed.distance_to(place_of(press)) > width / 2.0 { continue }
-    landed = place_of(sketch.snap(press, 20) else panic("the press is on a line"))
+    if pressed.distance_to(place_of(place)) > width / 2.0 { continue }
+    landed = place_of(snap(sketch, place, 20) else panic("the press is on a line"))
     expect pieces.any(it => (it.from == landed or it.to == landed) and it.touches(pressed))
   }
 }

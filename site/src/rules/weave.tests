@@ -1,6 +1,7 @@
 import random
 import ./gesture { Gesture }
 import ./helpers { arrival, at, line }
+import ./press { Tolerance }
 import ./sketch { Sketch }
 
 const base = line([(0, 100), (200, 100)])
@@ -150,8 +151,10 @@ test "however a floor is scribbled on, drawing is refused before it has too many
       gesture = gesture.moved_to(at(600 - width / 2 + x, 400 - height / 2 + y))
     }
 
-    if gesture.let_go(at(600 - width / 2 + x, 400 - height / 2 + y), sketch, 20, 10.0)
-        is :changed(next) {
+    if gesture.let_go(at(600 - width / 2 + x, 400 - height / 2 + y), sketch, Tolerance {
+      reach: 20,
+      ring: 10.0,
+    }) is :changed(next) {
       sketch = next
       expect contacts_between(segments_of(sketch.strokes)).size <= most_contacts
     } else {
