@@ -49,7 +49,7 @@ fn paint_gesture(pen: CanvasRenderingContext2D) {
   match held {
     :drawing(path) =>
       streak(pen, path.points.map(it => Vector.of(it)), F64(path.thickness), kindling_color)
-    :erasing(path) => paint_trail(pen, path.points.map(it => Vector.of(it)))
+    :erasing(trail) => paint_trail(pen, trail.map(it => Vector.of(it)))
     :placing_start(place) | :marking(place) => ring(pen, Vector.of(place), 16.0, 2.0, "white")
   }
 }

@@ -55,7 +55,7 @@ pub fn press(event: PointerEvent) {
   @tolerance = Tolerance(event.width)
   @held = match @tool {
     :draw => Gesture.drawing(Stroke(@thickness, place))
-    :erase => Gesture.erasing(Stroke(@thickness, place))
+    :erase => Gesture.erasing([place])
     :start => Gesture.placing_start(place)
     :spot => Gesture.marking(place)
   }

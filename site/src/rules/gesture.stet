@@ -4,32 +4,42 @@ import ./outcome { Outcome }
 import ./point { Point }
 import ./press { Tolerance, put_salamander, snap, toggle_spot }
 import ./sketch { Sketch }
-import ./stroke { Stroke }
+import ./stroke { Stroke, step_to }
 
-pub type Gesture = drawing(Stroke) | erasing(Stroke) | placing_start(Point) | marking(Point)
+pub type Gesture =
+  | drawing(path: Stroke)
+  | erasing(trail: List<Point>)
+  | placing_start(Point)
+  | marking(Point)
 
-// Shorter moves than this are the hand's tremor.
-const least_move = 5
+// A move of no more than this is the hand's tremor.
+const longest_tremor = 5
+
+fn is_tremor(from: Point, to: Point) -> Bool { from.is_within(longest_tremor, to) }
 
 pub fn Gesture.moved_to(self, place: Point) -> Gesture {
   match self {
-    :drawing(path) => :drawing(extended(path, place))
-    :erasing(path) => :erasing(extended(path, place))
+    :drawing(path) if is_tremor(path.tip(), place) => self
+    :drawing(path) => :drawing(path.extended_to(place))
+    :erasing(trail) => :erasing(swept_to(trail, place))
     :placing_start(_) => :placing_start(place)
     :marking(_) => :marking(place)
   }
 }
 
-fn extended(take path: Stroke, place: Point) -> Stroke {
-  if not path.tip().is_within(least_move, place) { path.extend_to(place) }
-  path
+fn swept_to(take trail: List<Point>, place: Point) -> List<Point> {
+  if not is_tremor(trail[trail.size - 1], place) { step_to(edit trail, place) }
+  trail
 }
 
-pub fn Gesture.let_go(self, place: Point, before: Sketch, tolerance: Tolerance) -> Outcome {
+// Only a line goes on to `end`. The other gestures do just what they showed while they were held.
+pub fn Gesture.let_go(self, end: Point, before: Sketch, tolerance: Tolerance) -> Outcome {
+  claim if before.is_tidy() and result is :changed(after) { after.is_tidy() }
+
   // A line keeps all that was drawn, and ends where it's let go.
   claim if self is :drawing(path) and result is :changed(after) {
     after.strokes.last() is some(line)
-      and line.tip() == place
+      and line.tip() == end
       and line.points.starts_with(path.points)
       and line.thickness == path.thickness
   }
@@ -37,40 +47,26 @@ pub fn Gesture.let_go(self, place: Point, before: Sketch, tolerance: Tolerance) 
   // Just those presses that stay within 5 units are too short to draw.
   claim if self is :drawing(path) {
     (result == :refused("Drag to draw a line."))
-      == (path.points.size == 1 and path.points[0].is_within(5, place))
+      == (path.points.size == 1 and path.points[0].is_within(5, end))
   }
 
-  match self {
-    :drawing(path) => Gesture.drawing(ended(path, place)).finish(before, tolerance)
-    else => @finish(before, tolerance)
-  }
-}
-
-// Once a line has begun, its last move counts, however short it is.
-fn ended(take path: Stroke, place: Point) -> Stroke {
-  if path.points.size < 2 { return extended(path, place) }
-  path.extend_to(place)
-  path
-}
-
-fn Gesture.finish(self, before: Sketch, tolerance: Tolerance) -> Outcome {
-  claim if before.is_tidy() and result is :changed(after) { after.is_tidy() }
-
-  // Only drawing and erasing change the lines, and drawing only adds one.
-  claim if self is :placing_start(_) | :marking(_) and result is :changed(after) {
-    after.strokes == before.strokes
-  }
-
-  claim if self is :drawing(path) and path.points.size >= 2 {
+  // Any other adds its line and changes nothing else, unless that would be too much kindling.
+  claim if self is :drawing(path) and result != :refused("Drag to draw a line.") {
+    strokes = before.strokes + [path.extended_to(end)]
     match result {
-      :changed(after) => after == Sketch { ..before, strokes: before.strokes + [path] }
-      :refused(_) => is_too_much(before.strokes + [path])
+      :changed(after) => after == Sketch { ..before, strokes }
+      :refused(_) => is_too_much(strokes)
     }
   }
 
   // Drawing never takes a floor past the limit, and one that's past it can still be erased.
   claim if self is :drawing(_) and result is :changed(after) { not is_too_much(after.strokes) }
   claim if self is :erasing(_) { result is :changed(_) }
+
+  // Only drawing and erasing change the lines.
+  claim if self is :placing_start(_) | :marking(_) and result is :changed(after) {
+    after.strokes == before.strokes
+  }
 
   // A press takes at most one spot, and only one that it's near. That spot is on the line that's
   // pressed, unless the press is inside its ring.
@@ -86,21 +82,30 @@ fn Gesture.finish(self, before: Sketch, tolerance: Tolerance) -> Outcome {
   }
 
   match self {
-    :drawing(path) if path.points.size < 2 => :refused("Drag to draw a line.")
-    :drawing(path) if is_too_much(before.strokes + [path]) => :refused(too_much_kindling)
-    :drawing(path) => :changed(Sketch { ..before, strokes: before.strokes + [path] })
-    :erasing(path) => :changed(erase(before, path, eraser_radius(tolerance.reach)))
+    :drawing(path) => add_line(before, path, end)
+    :erasing(trail) => :changed(erase(before, trail, eraser_radius(tolerance.reach)))
     :placing_start(place) => put_salamander(before, place, tolerance.reach)
     :marking(place) => toggle_spot(before, place, tolerance)
   }
 }
 
+// Once a line has begun, its last move counts, however short it is.
+fn add_line(before: Sketch, path: Stroke, end: Point) -> Outcome {
+  if path.points.size == 1 and is_tremor(path.tip(), end) {
+    return :refused("Drag to draw a line.")
+  }
+
+  strokes = before.strokes + [path.extended_to(end)]
+  if is_too_much(strokes) { return :refused(too_much_kindling) }
+  :changed(Sketch { ..before, strokes })
+}
+
 pub fn eraser_radius(reach: Int) -> Int { reach / 2 }
 
-fn erase(before: Sketch, path: Stroke, radius: Int) -> Sketch {
+fn erase(before: Sketch, trail: [Point], radius: Int) -> Sketch {
   var touched = Set<Int>()
   for position, line in before.strokes {
-    if path.points.any(place => line.passes_within(radius, place)) { touched.add(position) }
+    if trail.any(place => line.passes_within(radius, place)) { touched.add(position) }
   }
 
   before.without_strokes(touched)

@@ -26,7 +26,7 @@ fn draw(before: Sketch, places: [Point]) -> Outcome {
 }
 
 fn sweep(before: Sketch, places: [Point]) -> Outcome {
-  dragged(before, :erasing(Stroke(9, places[0])), places)
+  dragged(before, :erasing([places[0]]), places)
 }
 
 fn mark(before: Sketch, place: Point) -> Outcome { dragged(before, :marking(place), [place]) }
@@ -67,7 +67,8 @@ test "any drag that gets more than 5 from its start draws a line to where it's l
 const too_much = Outcome.refused("That's too much kindling. Erase some first.")
 
 fn lay(before: Sketch, corners: [(Int, Int)]) -> Outcome {
-  Gesture.drawing(line(corners)).finish(before, tolerance)
+  path = line(corners)
+  Gesture.drawing(path).let_go(path.tip(), before, tolerance)
 }
 
 test "a scribble of 900 sweeps is refused" {
@@ -243,7 +244,7 @@ test "the eraser never slips between a line's points" (a: Near, b: Near, c: Near
   expect sweep(sketch, [at(c, 0), at(d, 120)]) == :changed(Sketch {})
 }
 
-// `finish` is proved to keep a sketch tidy, so these are all the sketches that it has to start
+// `let_go` is proved to keep a sketch tidy, so these are all the sketches that it has to start
 // from.
 test "the bare floor and the pictures are tidy" (pattern: Pattern) {
   expect Sketch {}.is_tidy() and pattern.sketch().is_tidy()

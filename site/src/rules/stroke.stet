@@ -45,12 +45,27 @@ pub fn Stroke.extend_to(edit self, target: Point) {
   claim @points.starts_with(old @points)
   claim if is_step(old @tip(), target) { @points == old @points + [target] }
 
-  from = @tip()
+  step_to(edit @points, target)
+}
+
+pub fn Stroke.extended_to(take self, target: Point) -> Stroke {
+  var longer = self
+  longer.extend_to(target)
+  longer
+}
+
+// Adds the steps from the last of these points to the target.
+pub fn step_to(edit points: List<Point>, target: Point) {
+  require points.size > 0
+  claim points.last() == target and points.starts_with(old points)
+  claim every i in (old points).size..points.size { is_step(points[i - 1], points[i]) }
+
+  from = points[points.size - 1]
   steps = max((target.x - from.x).abs(), (target.y - from.y).abs()).ceil_div(longest_step)
   for step in 1..steps + 1 {
     next = from.toward(target, step, steps)
-    proof steps_are_short(from, target, @points[@points.size - 1], next, step, steps)
-    @points.push(next)
+    proof steps_are_short(from, target, points[points.size - 1], next, step, steps)
+    points.push(next)
   }
 }
 
