@@ -5,6 +5,7 @@ import storage
 import widgets/dialog
 import ./rules/keepsake { Keepsake }
 import ./rules/kept { Kept, last_kept_first, next_turn }
+import ./studio
 
 // Unlike `:local`, this area outlasts a crash of the browser.
 const area = page.StorageArea.unsent
@@ -12,7 +13,7 @@ const prefix = "show/"
 
 pub var shows = read_shows()
 
-live other_tabs = storage.watch(prefix, on.outside_change: @shows = read_shows())
+live other_tabs = storage.watch(prefix, on.outside_change: refresh())
 
 pub fn read_shows() -> List<Kept> {
   last_kept_first(Storage.keys(area).filter_map(key => read_show(try key.strip_prefix(prefix))))
@@ -28,8 +29,9 @@ pub fn keep(show: Keepsake) -> Keeping {
   if write(show.name, kept.to_saved()) { :done } else { :no_room }
 }
 
-// It's true if the show has gone.
-pub fn remove(name: Str) -> Bool { await may_change(name, "Remove") and write(name, none) }
+pub fn remove(name: Str) {
+  if await may_change(name, "Remove") { _ = write(name, none) }
+}
 
 // It goes by what's stored, which this tab may not have heard of. A yes only counts for the show
 // that was there when the question was asked.
@@ -48,6 +50,16 @@ fn may_change(name: Str, verb: Str) -> Bool {
 
 fn write(name: Str, text: Str?) -> Bool {
   is_written = Storage.set(area, prefix + name, text)
-  @shows = read_shows()
+  refresh(is_removal: is_written and text is none)
   is_written
+}
+
+// The shelf and the floor share the browser's room, so any tab's change to the shelf may make some.
+fn refresh(is_removal: Bool = false) {
+  before = replace(edit @shows, read_shows())
+  if is_removal {
+    studio.save(:removed_here)
+  } else if @shows != before {
+    studio.save(:shelf_changed)
+  }
 }

@@ -32,7 +32,7 @@ view ShelfRow(show: Keepsake) {
     <div class="row" role="group" aria-label={show.name}>
       <button class="small" on.click={open(show)}>"Open"</button>
       <CopyLinkButton show={show}/>
-      <button class="small ghost end" on.click={await remove(show.name)}>"Remove"</button>
+      <button class="small ghost end" on.click={await shelf.remove(show.name)}>"Remove"</button>
     </div>
   </li>
 }
@@ -41,10 +41,6 @@ view ShelfRow(show: Keepsake) {
 fn open(show: Keepsake) {
   studio.open(show)
   Window.scroll_into_view("floor")
-}
-
-fn remove(name: Str) {
-  if await shelf.remove(name) { studio.save_again() }
 }
 
 fn outline(strokes: [Stroke]) -> Text {

@@ -6,7 +6,6 @@ import ./rules/keepsake { Keepsake }
 import ./rules/outcome { Outcome }
 import ./rules/patterns { Pattern }
 import ./rules/sketch { Sketch }
-import ./shelf
 
 const storage_key = "sketch"
 
@@ -21,38 +20,46 @@ pub var sketch: Sketch = @saved.value
 pub var history = History<Sketch>.new(max_steps: 100)
 pub var is_tuned = true
 
-// After a failed save, `change` fails too if another tab has saved a floor since.
-fn save(spares_newer: Bool = false) {
-  shown = copy @sketch
-  if spares_newer { @saved.change(it => it = copy shown) } else { @saved.set(shown) }
+// Tabs share one stored floor, and each follows what the others save. But once a save has failed,
+// this tab keeps its own floor until it has saved that. These are all the times when it tries.
+pub type SaveCause =
+  // This tab's floor wins over whatever is stored.
+  | floor_changed
+  // So it does here, since the person has made room with that floor on the screen.
+  | removed_here
+  // Any other change to the shelf, in any tab. A floor that another tab has saved since this one's
+  // last change or Remove wins, so that a forgotten tab can't replace the floor that's in use.
+  | shelf_changed
+
+pub fn save(cause: SaveCause) {
+  match cause {
+    :floor_changed => if @sketch != @saved.value { @saved.set(@sketch) }
+    :removed_here => if @saved.has_failed { @saved.set(@sketch) }
+    :shelf_changed => if @saved.has_failed {
+      // After a failed save, `@saved.change` fails too if another tab has saved since.
+      shown = copy @sketch
+      @saved.change(it => it = copy shown)
+    }
+  }
 }
 
 task save_each_change {
   restart on @sketch
 
-  if @sketch != @saved.value { save() }
+  save(:floor_changed)
 }
 
-// The shelf and the floor share the browser's room, so any tab's change to the shelf may make some.
-task save_if_there_is_room {
-  restart on shelf.shows
-
-  if @saved.has_failed { save(spares_newer: true) }
-}
-
-// Room was made in this very tab, so its floor is the one that the person wants.
-pub fn save_again() {
-  if @saved.has_failed { save() }
-}
-
-// Tabs share one floor. Another tab's change is a step like any other, so Undo takes it back.
+// Another tab's change is a step like any other, so Undo takes it back.
 fn follow_other_tab() { change_to(@saved.value) }
 
-// What a change would replace, even if this tab hasn't heard of it: the floor, and the one that's
-// stored. They differ if this tab couldn't save.
+// What opening a show would replace: this tab's floor, and the one that's stored.
 pub fn read_floors() -> List<Sketch> {
+  // This follows a save that the tab hasn't heard of, so that Undo can bring that floor back.
   @saved.read_again()
-  [@sketch, Sketch.from_saved(Storage.get(:local, storage_key) else "") else @sketch]
+
+  // If this tab couldn't save, `@saved` holds its floor still, and only storage has another tab's.
+  stored = Sketch.from_saved(Storage.get(:local, storage_key) else "")
+  [@sketch, stored else @sketch]
 }
 
 pub fn change_to(next: Sketch) {
