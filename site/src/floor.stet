@@ -2,7 +2,7 @@
 import browser
 import ./hand
 import ./labels { labels_for }
-import ./paint/brush { Vector, disc, ring, streak }
+import ./paint/brush { disc, ring, streak }
 import ./paint/lines { kindling_color }
 import ./paint/scene { paint_scene }
 import ./paint/spots { paint_labels }
@@ -12,6 +12,7 @@ import ./rules/gesture { eraser_radius }
 import ./rules/page_scale { pixel_for }
 import ./rules/point { floor_height, floor_width }
 import ./stage
+import ./vector { Vector }
 
 // How wide the canvas is on the page, in pixels.
 var shown_width = 0

@@ -1,6 +1,7 @@
 // The rules about labels, tried on generated crowds of spots in floors of every size. The geometry
 // here is a slow model, in the floor's units, that shares nothing with the layout's.
 import random
+import ./labels/shapes { Pill, Pointer }
 import ./rules/page_scale { pixel_for }
 import ./rules/point { Point }
 import ./rules/show { Flare }

@@ -1,11 +1,11 @@
 // The salamander's shape, and which way it lies. Its nose is at (0, 0), and it faces right until
 // it's turned.
 import math { tau }
-import ./paint/brush { Vector }
 import ./rules/point { Point, floor_height, floor_width }
 import ./rules/segment { Segment, segments_of }
 import ./rules/sketch { Sketch }
 import ./rules/stroke { thickest }
+import ./vector { Vector }
 
 // How wide it is on each side of its spine, from nose to tail.
 pub const girths: List<F64> = [

@@ -2,12 +2,7 @@
 import browser
 import math { tau }
 import ../rules/point { Point }
-
-pub data Vector { x: F64, y: F64 }
-pub Vector is vector
-
-pub fn Vector.of(point: Point) -> Vector { Vector { x: F64(point.x), y: F64(point.y) } }
-pub fn Vector.at_angle(angle: F64) -> Vector { Vector { x: angle.cos(), y: angle.sin() } }
+import ../vector { Vector }
 
 pub fn between(from: Point, to: Point, share: F64) -> Vector {
   Vector.of(from) + (Vector.of(to) - Vector.of(from)) * share

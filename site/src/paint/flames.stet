@@ -2,7 +2,8 @@
 import browser
 import math { tau }
 import ../rules/show { Flare, Show, ticks_per_second }
-import ./brush { Vector, disc, glow, noise, ring, streak }
+import ../vector { Vector }
+import ./brush { disc, glow, noise, ring, streak }
 import ./lines { place_on }
 
 const spark_seconds = 1.1

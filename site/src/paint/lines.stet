@@ -2,7 +2,8 @@
 import browser
 import ../rules/burn { Burn }
 import ../rules/show { Fuse, ticks_per_second }
-import ./brush { Vector, between, disc, noise, streak }
+import ../vector { Vector }
+import ./brush { between, disc, noise, streak }
 
 pub const kindling_color = "hsl(38 95% 64%)"
 const unlit_color = "#7b8499"

@@ -2,7 +2,8 @@
 import browser
 import ../posture { girths, limbs_at, spine_at }
 import ../rules/point { Point }
-import ./brush { Vector, disc, glow, streak }
+import ../vector { Vector }
+import ./brush { disc, glow, streak }
 
 const skin = "#f0552a"
 const markings = "#ffd65c"

@@ -1,9 +1,11 @@
 // Paints the spots' rings and labels. `pixel` is one of a label's pixels, in the floor's units.
 import browser
-import ../labels { Label, Pointer }
+import ../labels/layout { Label }
+import ../labels/shapes { Pointer }
 import ../rules/page_scale { ring_radius, ring_width }
 import ../rules/show { Flare, Show }
-import ./brush { Vector, disc, ring, streak }
+import ../vector { Vector }
+import ./brush { disc, ring, streak }
 import ./flames { age_of }
 
 const ink = "#1c0d08"

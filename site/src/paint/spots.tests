@@ -2,7 +2,8 @@
 import math { tau }
 import test_tabs { BrowserTab, TestColor, css, open_tab }
 import ../helpers { floor_of, is_like, open_tee, open_with, scale }
-import ../labels { Pill, labels_for }
+import ../labels { labels_for }
+import ../labels/shapes { Pill }
 import ../rules/page_scale { pixel_for }
 import ../rules/patterns { Pattern }
 import ../rules/weave { weave }

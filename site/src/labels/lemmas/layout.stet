@@ -1,5 +1,5 @@
 // Why moving one label leaves the others clear.
-part of labels
+part of layout
 
 // Each label is still its spot's, and those that had room at home still have it.
 spec fn keeps_to(labels: [Label], homes: [Label], floor: Vector) -> Bool {
