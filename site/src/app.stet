@@ -21,15 +21,15 @@ claim never uses Storage.set except [shelf.write, studio.save]
 claim never uses shelf.write except [shelf.keep, shelf.remove]
 
 claim before shelf.write(name, _) {
-  shelf.read_show(name) returned none or dialog.confirm returned true
+  shelf.read_kept(name) returned none or dialog.confirm returned true
 }
 
 // A visit hides the floor. So but for the shelf's Open, a show only takes the place of a drawing
 // that's nowhere else once the person agrees.
 claim never uses studio.open except [shelf_card.open, visit_header.take_copy]
 
-claim before visit_header.take_copy(show) {
-  is_at_risk(next: show.sketch) returned false or dialog.confirm returned true
+claim before visit_header.take_copy(keepsake) {
+  is_at_risk(next: keepsake.sketch) returned false or dialog.confirm returned true
 }
 
 with Copier = BrowserCopier {}
@@ -45,7 +45,11 @@ task scroll_up_for_a_link {
 
 view Page() {
   <div class="bakery dark" class.visiting={visit.is_on} on.keydown.escape={hand.cancel()}>
-    if visit.show is some(show) { <VisitHeader show={show} key={visit.link}/> } else { <Header/> }
+    if visit.keepsake is some(keepsake) {
+      <VisitHeader keepsake={keepsake} key={visit.link}/>
+    } else {
+      <Header/>
+    }
     <main>
       <section class="oven" aria-label="Oven">
         if not visit.is_on { <Toolbar/> }

@@ -17,7 +17,7 @@ pub BrowserCopier is Copier {
   }
 }
 
-pub view CopyLinkButton(show: Keepsake) {
+pub view CopyLinkButton(keepsake: Keepsake) {
   var is_copied = false
 
   // It's the link that the browser wouldn't copy.
@@ -26,7 +26,7 @@ pub view CopyLinkButton(show: Keepsake) {
   action copy_link() {
     restart if running
 
-    link = "{window.origin}{window.location.pathname}#{link_to(show)}"
+    link = "{window.origin}{window.location.pathname}#{link_to(keepsake)}"
     @is_copied = await Copier.write(link) is :copied
     if not @is_copied { @uncopied = link }
     await sleep(3s)

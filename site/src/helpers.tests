@@ -115,5 +115,5 @@ pub fn in_question(button: Str) -> Text { css("dialog.confirm button", text: but
 
 pub fn answer(tab: BrowserTab, button: Str) { tab.click(in_question(button)) }
 
-pub fn address_of(show: Keepsake) -> Text { "/#{link_to(show)}" }
+pub fn address_of(keepsake: Keepsake) -> Text { "/#{link_to(keepsake)}" }
 pub fn is_visiting(tab: BrowserTab) -> Bool { tab.is_visible("Back to my floor") }

@@ -15,25 +15,27 @@ pub view KeepButton() {
   fn begin() {
     if is_too_much(stage.sketch.strokes) { return toasts.show(too_much_kindling) }
     @unnamed = Keepsake {
-      name: visit.show?.name else "",
+      name: visit.keepsake?.name else "",
       sketch: stage.sketch,
       is_tuned: stage.is_tuned,
     }
   }
 
   <button disabled={stage.sketch.strokes.is_empty()} on.click={begin()}>"Keep"</button>
-  if @unnamed is some(show) { <NameDialog show={show} on.close={@unnamed = none}/> }
+  if @unnamed is some(keepsake) {
+    <NameDialog keepsake={keepsake} on.close={@unnamed = none}/>
+  }
 }
 
-view NameDialog(show: Keepsake, on.close) {
-  var typed: Text = show.name
+view NameDialog(keepsake: Keepsake, on.close) {
+  var typed: Text = keepsake.name
   var refusal: Text? = none
 
   fn submit() {
     name = trimmed(@typed)
     @refusal = refusal_of(name)
     if @refusal is not none { return }
-    match await shelf.keep(Keepsake { ..show, name }) {
+    match await shelf.keep(Keepsake { ..keepsake, name }) {
       :done => {
         // A visit doesn't show the shelf.
         if visit.is_on { toasts.show("It's on your shelf.", kind: :success) }

@@ -11,22 +11,22 @@ import ./studio
 const area = page.StorageArea.unsent
 const prefix = "show/"
 
-pub var shows = read_shows()
+pub var contents = read_contents()
 
 live other_tabs = storage.watch(prefix, on.outside_change: refresh())
 
-pub fn read_shows() -> List<Kept> {
-  last_kept_first(Storage.keys(area).filter_map(key => read_show(try key.strip_prefix(prefix))))
+pub fn read_contents() -> List<Kept> {
+  last_kept_first(Storage.keys(area).filter_map(key => read_kept(try key.strip_prefix(prefix))))
 }
 
-fn read_show(name: Str) -> Kept? { Kept.from_saved(name, try Storage.get(area, prefix + name)) }
+fn read_kept(name: Str) -> Kept? { Kept.from_saved(name, try Storage.get(area, prefix + name)) }
 
 pub type Keeping = done | declined | no_room
 
-pub fn keep(show: Keepsake) -> Keeping {
-  if not await may_change(show.name, "Replace") { return :declined }
-  kept = Kept { turn: next_turn(read_shows()), show }
-  if write(show.name, kept.to_saved()) { :done } else { :no_room }
+pub fn keep(keepsake: Keepsake) -> Keeping {
+  if not await may_change(keepsake.name, "Replace") { return :declined }
+  kept = Kept { turn: next_turn(read_contents()), keepsake }
+  if write(keepsake.name, kept.to_saved()) { :done } else { :no_room }
 }
 
 pub fn remove(name: Str) {
@@ -38,12 +38,12 @@ pub fn remove(name: Str) {
 fn may_change(name: Str, verb: Str) -> Bool {
   var detail = "The show that's on the shelf will be lost."
   loop {
-    asked_about = read_show(name) else return true
+    asked_about = read_kept(name) else return true
     if not await dialog.confirm("{verb} “{name}”?", detail, accept: verb, is_destructive: true) {
       return false
     }
 
-    if read_show(name) == asked_about { return true }
+    if read_kept(name) == asked_about { return true }
     detail = "Another tab has just kept a show by this name. It will be lost."
   }
 }
@@ -56,10 +56,10 @@ fn write(name: Str, text: Str?) -> Bool {
 
 // The shelf and the floor share the browser's room, so any tab's change to the shelf may make some.
 fn refresh(is_removal: Bool = false) {
-  before = replace(edit @shows, read_shows())
+  before = replace(edit @contents, read_contents())
   if is_removal {
     studio.save(:removed_here)
-  } else if @shows != before {
+  } else if @contents != before {
     studio.save(:shelf_changed)
   }
 }

@@ -10,7 +10,7 @@ import ./rules/sketch { Sketch }
 with test_tabs
 
 fn stored(tab: BrowserTab, name: Str) -> Keepsake? {
-  Kept.from_saved(name, try tab.stored(:unsent, "show/{name}"))?.show
+  Kept.from_saved(name, try tab.stored(:unsent, "show/{name}"))?.keepsake
 }
 
 test "a kept show outlasts a reload, opens as one step, and isn't changed by later drawing" {
@@ -172,12 +172,12 @@ test "tabs share the shelf, and neither a full store nor a damaged show harms th
 test "a show that this tab hasn't heard of is still asked about, and counts in the order" {
   set_time_limit(120s)
   tab = open_tab("/")
-  unheard = Kept { turn: 7, show: drawing.named("B", drawing.corner()) }
+  unheard = Kept { turn: 7, keepsake: drawing.named("B", drawing.corner()) }
   tab.store(:unsent, "show/B", unheard.to_saved(), is_heard: false)
   keep_as(tab, "B")
   answer(tab, "Cancel")
   submit_name(tab, "C")
-  expect shelf_names(tab) == ["C", "B"] and stored(tab, "B") == unheard.show
+  expect shelf_names(tab) == ["C", "B"] and stored(tab, "B") == unheard.keepsake
 }
 
 test "a yes doesn't count for a show that another tab kept while the question was open" {

@@ -13,33 +13,33 @@ pub view ShelfCard() {
       <h2 id="shelf-title">"The shelf"</h2>
       <KeepButton/>
     </header>
-    if shelf.shows.is_empty() {
+    if shelf.contents.is_empty() {
       <p class="muted">"Keep a show here, to open it again or send it as a link."</p>
     } else {
       <ul>
-        for kept in shelf.shows key kept.show.name { <ShelfRow show={kept.show}/> }
+        for kept in shelf.contents key kept.keepsake.name { <ShelfRow keepsake={kept.keepsake}/> }
       </ul>
     }
   </section>
 }
 
-view ShelfRow(show: Keepsake) {
+view ShelfRow(keepsake: Keepsake) {
   <li>
     <svg class="thumbnail" viewBox="0 0 {floor_width} {floor_height}" aria-hidden="true">
-      <path d={outline(show.sketch.strokes)}/>
+      <path d={outline(keepsake.sketch.strokes)}/>
     </svg>
-    <strong class="name" dir="auto">{show.name}</strong>
-    <div class="row" role="group" aria-label={show.name}>
-      <button class="small" on.click={open(show)}>"Open"</button>
-      <CopyLinkButton show={show}/>
-      <button class="small ghost end" on.click={await shelf.remove(show.name)}>"Remove"</button>
+    <strong class="name" dir="auto">{keepsake.name}</strong>
+    <div class="row" role="group" aria-label={keepsake.name}>
+      <button class="small" on.click={open(keepsake)}>"Open"</button>
+      <CopyLinkButton keepsake={keepsake}/>
+      <button class="small ghost end" on.click={await shelf.remove(keepsake.name)}>"Remove"</button>
     </div>
   </li>
 }
 
 // On a phone, the shelf is far below the floor.
-fn open(show: Keepsake) {
-  studio.open(show)
+fn open(keepsake: Keepsake) {
+  studio.open(keepsake)
   Window.scroll_into_view("floor")
 }
 

@@ -5,8 +5,8 @@ import ./rules/weave { weave }
 import ./studio
 import ./visit
 
-pub live sketch: Sketch = visit.show?.sketch else studio.sketch
-pub live is_tuned = visit.show?.is_tuned else studio.is_tuned
+pub live sketch: Sketch = visit.keepsake?.sketch else studio.sketch
+pub live is_tuned = visit.keepsake?.is_tuned else studio.is_tuned
 
 live network = weave(@sketch.strokes)
 pub live planned = Show(@network, @sketch.start, @sketch.spots, @is_tuned)

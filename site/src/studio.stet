@@ -74,9 +74,9 @@ pub fn apply(outcome: Outcome) {
   }
 }
 
-pub fn open(show: Keepsake) {
-  change_to(show.sketch)
-  @is_tuned = show.is_tuned
+pub fn open(keepsake: Keepsake) {
+  change_to(keepsake.sketch)
+  @is_tuned = keepsake.is_tuned
 }
 
 pub fn step_back() { @history.undo(edit @sketch) }

@@ -12,13 +12,13 @@ live welcome: Welcome? = if @link.is_empty() { none } else { welcome_for(@link) 
 var switched: Bool? = none
 
 // It has the tuning switch as the visitor has left it.
-pub live show: Keepsake? = if @welcome is some(:visit(sent)) {
+pub live keepsake: Keepsake? = if @welcome is some(:visit(sent)) {
   Keepsake { ..sent, is_tuned: @switched else sent.is_tuned }
 } else {
   none
 }
 
-pub live is_on = @show is not none
+pub live is_on = @keepsake is not none
 pub live refusal: Text? = if @welcome is some(:refused(reason)) { reason } else { none }
 
 task forget_the_switch {

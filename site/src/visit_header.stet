@@ -7,19 +7,19 @@ import ./shelf
 import ./studio
 import ./visit
 
-pub view VisitHeader(show: Keepsake) {
+pub view VisitHeader(keepsake: Keepsake) {
   var is_copying = false
 
   // A task stops with its view, so the question goes if the visit ends or changes.
   task make_a_copy {
     run while @is_copying
 
-    await edit_a_copy(show)
+    await edit_a_copy(keepsake)
     @is_copying = false
   }
 
   <header>
-    <h1 class="name" dir="auto">{show.name}</h1>
+    <h1 class="name" dir="auto">{keepsake.name}</h1>
     <div class="row" role="group" aria-label="This show">
       <KeepButton/>
       <button on.click={@is_copying = true}>"Edit a copy"</button>
@@ -29,9 +29,9 @@ pub view VisitHeader(show: Keepsake) {
 }
 
 // It goes by the floor and the shelf as they're stored, which this tab may not have heard of.
-fn edit_a_copy(show: Keepsake) {
-  if not is_at_risk(studio.read_floors(), show.sketch, shelf.read_shows()) {
-    return take_copy(show)
+fn edit_a_copy(keepsake: Keepsake) {
+  if not is_at_risk(studio.read_floors(), keepsake.sketch, shelf.read_contents()) {
+    return take_copy(keepsake)
   }
 
   detail = "The drawing on your floor isn't on the shelf."
@@ -41,11 +41,11 @@ fn edit_a_copy(show: Keepsake) {
     accept: "Replace",
     is_destructive: true,
   ) {
-    take_copy(show)
+    take_copy(keepsake)
   }
 }
 
-fn take_copy(show: Keepsake) {
-  studio.open(show)
+fn take_copy(keepsake: Keepsake) {
+  studio.open(keepsake)
   visit.drop_link()
 }

@@ -8,7 +8,7 @@ pub fn is_at_risk(floors: [Sketch], next: Sketch, shelf: [Kept]) -> Bool {
   floors.any(floor => {
     not floor.strokes.is_empty()
       and floor != next
-      and shelf.all(kept => kept.show.sketch != floor)
+      and shelf.all(kept => kept.keepsake.sketch != floor)
       and Pattern.all.all(pattern => pattern.sketch() != floor)
   })
 }

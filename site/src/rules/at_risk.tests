@@ -2,7 +2,7 @@ import ./helpers { at, corner, line, named }
 import ./stroke { Stroke }
 
 fn shelf_of(sketches: [Sketch], is_tuned: Bool = true) -> List<Kept> {
-  sketches.map(sketch => Kept { turn: 1, show: named("Any", sketch, is_tuned: is_tuned) })
+  sketches.map(sketch => Kept { turn: 1, keepsake: named("Any", sketch, is_tuned: is_tuned) })
 }
 
 // Each differs from the sketch in just one way.

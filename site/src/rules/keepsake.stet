@@ -1,4 +1,5 @@
-// A show as it's kept or sent. How it burns is worked out from this, as a `Show`.
+// A show as it's kept or sent, which the code calls a keepsake. How it burns is worked out from
+// this, and only that is called a `Show`.
 import ./name { is_name }
 import ./sketch { Sketch }
 

@@ -6,11 +6,11 @@ test "a show that was kept by the first version reads back" {
   saved = "71-12_v1-51-daaaaaaur-jbuebeuab-_hN8w2130YWhoSVpvw6sg8J-OggHgYA-1276990731-3645918066"
   strokes = [line([(0, 0), (10, 7)], 3), line([(1200, 800), (1190, 791)], 9)]
   expect Kept.from_saved("Zoë 🎂", saved)
-    == Kept { turn: 12, show: named("Zoë 🎂", Sketch { strokes }) }
+    == Kept { turn: 12, keepsake: named("Zoë 🎂", Sketch { strokes }) }
 }
 
 test "a kept show that's changed anywhere, or is under another name, is damaged" {
-  kept = Kept { turn: 12, show: named("Corner", corner()) }
+  kept = Kept { turn: 12, keepsake: named("Corner", corner()) }
   saved = kept.to_saved()
   expect Kept.from_saved("Corner", saved) == kept and Kept.from_saved("corner", saved) is none
   for i in 0..saved.size {

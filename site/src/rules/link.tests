@@ -20,18 +20,18 @@ test "links that were made by the first version open" {
 fn is_plain(c: u8) -> Bool { c is 'a'..='z' | 'A'..='Z' | '0'..='9' | '-' | '_' }
 
 test "a picture's link is plain and short, under the largest name too" (pattern: Pattern) {
-  show = named(each("A", "Zoë <b>7</b> 🎂", "🇳🇴".repeat(40)), pattern.sketch())
-  link = link_to(show)
+  keepsake = named(each("A", "Zoë <b>7</b> 🎂", "🇳🇴".repeat(40)), pattern.sketch())
+  link = link_to(keepsake)
   expect link.size < 3000 and link.bytes.all(is_plain)
-  expect welcome_for(link) == :visit(show)
+  expect welcome_for(link) == :visit(keepsake)
 }
 
 test "a long line, and lines from corner to corner, come back point for point" {
   sweeping = [line(wide_sweeps())]
   crossed = [line([(0, 0), (1200, 800)], 3), line([(0, 800), (1200, 0)], 9)]
   for sketch in [Sketch { strokes: sweeping }, Sketch { strokes: crossed }] {
-    show = named("Lines", sketch)
-    expect welcome_for(link_to(show)) == :visit(show)
+    keepsake = named("Lines", sketch)
+    expect welcome_for(link_to(keepsake)) == :visit(keepsake)
   }
 }
 
@@ -44,9 +44,9 @@ test "any sound show comes back, and no other does" (
   strokes = lines.map(((thickness, from, to)) => Stroke.through(thickness, [from, to]))
   start = if has_start { strokes.last()?.tip() } else { none }
   spots = strokes.first_items(8).map(stroke => stroke.points[0])
-  show = named(name, Sketch { strokes, start, spots }, is_tuned: is_tuned)
-  expect link_to(show).bytes.all(is_plain)
-  expect show_in(link_to(show)) == if show.is_sound() { some(show) } else { none }
+  keepsake = named(name, Sketch { strokes, start, spots }, is_tuned: is_tuned)
+  expect link_to(keepsake).bytes.all(is_plain)
+  expect keepsake_in(link_to(keepsake)) == if keepsake.is_sound() { some(keepsake) } else { none }
 }
 
 test "a link that's cut anywhere, or has any one character changed, is damaged" {
