@@ -58,7 +58,7 @@ fn leg(hip: Vector, side: F64, stride: F64) -> List<Limb> {
 // it has room to wriggle. That goes by the thickest lines, so that tuning doesn't turn it.
 pub fn heading_on(sketch: Sketch) -> F64 {
   nose = sketch.start else return 0.0
-  near = segments_of(sketch.strokes).filter(it => it.from.is_within(farthest_reach, nose))
+  near = segments_of(sketch.strokes).filter(it => it.from.is_within(search_radius, nose))
   drawn = grid_of(near)
   thickened = grid_of(near.map(it => Segment { ..it, thickness: thickest }))
   at_rest = patches_at(0.0).filter(patch => not patch.is_head())
@@ -68,7 +68,7 @@ pub fn heading_on(sketch: Sketch) -> F64 {
 }
 
 // No segment that begins farther than this from its nose can touch it.
-const farthest_reach = 170
+const search_radius = 170
 
 // Every five degrees, with the smaller turns first.
 const headings = List.filled_by(72, i => F64((i + 1) / 2 * (1 - i % 2 * 2)) * tau / 72.0)
@@ -123,10 +123,10 @@ fn grid_of(kindling: [Segment]) -> Grid {
   var grid = Map<Int, List<Segment>>()
   for segment in kindling {
     Segment { from, to, thickness } = segment
-    reach = largest_radius + thickness / 2 + 1
-    for row in (min(from.y, to.y) - reach) / cell_size..=(max(from.y, to.y) + reach) / cell_size {
-      for column in (min(from.x, to.x) - reach) / cell_size
-          ..=(max(from.x, to.x) + reach) / cell_size {
+    margin = largest_radius + thickness / 2 + 1
+    for row in (min(from.y, to.y) - margin) / cell_size..=(max(from.y, to.y) + margin) / cell_size {
+      for column in (min(from.x, to.x) - margin) / cell_size
+          ..=(max(from.x, to.x) + margin) / cell_size {
         grid.get_or_insert(cell_at(column, row), []).push(segment)
       }
     }

@@ -76,6 +76,6 @@ test "however it wriggles, it's within the sizes that the search for kindling go
     expect patch.radius <= F64(largest_radius)
 
     // A segment is up to 15 long and 16 thick.
-    expect patch.center.x.hypot(patch.center.y) + patch.radius + 23.0 <= F64(farthest_reach)
+    expect patch.center.x.hypot(patch.center.y) + patch.radius + 23.0 <= F64(search_radius)
   }
 }

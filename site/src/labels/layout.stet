@@ -6,14 +6,14 @@ import ./shapes { Pill, Pointer }
 
 part lemmas/layout
 
-// `reach` is how far the label is from its spot if it has had to move, and 0 if it's at home.
-pub data Label { text: Text, spot: Vector, pill: Pill, reach: Int = 0 }
+// `distance` is how far the label is from its spot if it has had to move, and 0 if it's at home.
+pub data Label { text: Text, spot: Vector, pill: Pill, distance: Int = 0 }
 
 fn Label.ring(self) -> Pill { Pill { center: @spot, half: 0.0, radius: ring_outer_radius } }
 
 // A label that has moved is tied to its spot, from the ring to the closest part of the label.
 pub fn Label.pointer(self) -> Pointer? {
-  if @reach == 0 { return none }
+  if @distance == 0 { return none }
   Pill { center, half, .. } = @pill
   to = Vector { x: @spot.x.clamp(center.x - half, center.x + half), y: center.y }
   way = to - @spot
@@ -136,7 +136,7 @@ const crossing_cost = 60
 
 fn Label.cost(self, others: [Label]) -> Int {
   mine = @pointer()
-  var cost = @reach
+  var cost = @distance
   for other in others {
     theirs = other.pointer()
     if mine?.meets(other.pill) == true { cost += label_cost }
@@ -157,10 +157,10 @@ const elbow_room = 3.0
 const shortest_pointer = 11.0
 
 // It only goes farther than this if there's no room closer.
-const near_reach = 132
+const near_distance = 132
 
 // Seven labels and eight rings can't fill all that's this close to a spot, even in a corner.
-const farthest_reach = 360
+const farthest_distance = 360
 
 // Tries its home, and then circles round the spot, until those are too far off to be any better.
 fn best_place(home: Label, others: [Label], floor: Vector) -> Label {
@@ -169,15 +169,16 @@ fn best_place(home: Label, others: [Label], floor: Vector) -> Label {
 
   var best: Label? = if home.has_room(others, floor) { home } else { none }
   var least = home.cost(others)
-  for reach in 30..=farthest_reach by 6 {
+  for distance in 30..=farthest_distance by 6 {
     invariant if best is some(it) {
       it.has_room(others, floor) and it.text == home.text and identical(it.spot, home.spot)
     }
 
-    if best is not none and (reach >= least or reach > near_reach) { break }
-    for step in 0..reach {
-      center = home.spot + Vector.at_angle(pi / 2.0 + tau * F64(step) / F64(reach)) * F64(reach)
-      moved = Label { ..home, pill: Pill { ..home.pill, center }, reach }
+    if best is not none and (distance >= least or distance > near_distance) { break }
+    for step in 0..distance {
+      center =
+        home.spot + Vector.at_angle(pi / 2.0 + tau * F64(step) / F64(distance)) * F64(distance)
+      moved = Label { ..home, pill: Pill { ..home.pill, center }, distance }
       if moved.pill.gap_to(home.ring()) < shortest_pointer { continue }
       if not moved.has_room(others, floor, gap: elbow_room) { continue }
       cost = moved.cost(others)

@@ -57,10 +57,10 @@ fn is_ink(color: TestColor) -> Bool { color.a == 255 and color.g < 140 }
 
 // Whether there's ink at each pixel across the label, this far below its middle.
 fn ink_across(tab: BrowserTab, pill: Pill, below: F64) -> List<Bool> {
-  reach = pill.half + 5.0
+  half_width = pill.half + 5.0
   places = List.filled_by(
-    (2.0 * reach).to_int_clamped(0, 100),
-    i => pill.center + Vector { x: F64(i) - reach, y: below },
+    (2.0 * half_width).to_int_clamped(0, 100),
+    i => pill.center + Vector { x: F64(i) - half_width, y: below },
   )
   colors_at(tab, places).map(is_ink)
 }

@@ -1,4 +1,4 @@
-import ./helpers { Link, at, network_of }
+import ./helpers { PegStretch, at, network_of }
 
 test "a long thin way round beats a short thick one, and an island stays unlit" {
   var network = Network()
@@ -27,8 +27,8 @@ fn arrivals_by_brute_force(network: Network, fuel: [Int]) -> List<Int?> {
   arrivals
 }
 
-test "the fire agrees with brute force" (links: List<Link>) {
-  network = network_of(links)
+test "the fire agrees with brute force" (stretches: List<PegStretch>) {
+  network = network_of(stretches)
   fuel = fuel_as_drawn(network)
   expect ignite(network, fuel, 0).arrivals == arrivals_by_brute_force(network, fuel)
 }

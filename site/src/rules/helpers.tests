@@ -50,15 +50,15 @@ pub fn arrival(strokes: [Stroke], from: Point, to: Point) -> Int? {
 // A stretch between two of twelve places. There are so few that generated ones form loops, ties
 // and islands.
 pub type Peg = Int where 0 <= it < 12
-pub data Link { from: Peg, to: Peg, thickness: Thickness }
+pub data PegStretch { from: Peg, to: Peg, thickness: Thickness }
 
 pub fn peg_place(peg: Peg) -> Point { at(peg % 4 * 30, peg / 4 * 40) }
 
-pub fn network_of(links: [Link]) -> Network {
+pub fn network_of(stretches: [PegStretch]) -> Network {
   var network = Network()
   network.lay(peg_place(0), peg_place(1), 5)
-  for link in links {
-    network.lay(peg_place(link.from), peg_place(link.to), link.thickness)
+  for stretch in stretches {
+    network.lay(peg_place(stretch.from), peg_place(stretch.to), stretch.thickness)
   }
 
   network

@@ -73,8 +73,8 @@ test "a floor that's over the limit takes twins, but no copies" {
     == :changed(Sketch { strokes, spots: [at(300, 200), at(900, 200)] })
 }
 
-// A slow model, from the ticket's words. It gives the floor as if there were no limits.
-fn by_the_ticket(before: Sketch) -> Sketch {
+// A slow model, from the rules in README.md. It gives the floor as if there were no limits.
+fn mirrored_by_model(before: Sketch) -> Sketch {
   var after = before
   for mine in before.strokes {
     image = mine.points.map(it => (1200 - it.x, it.y))
@@ -115,7 +115,7 @@ test "Mirror does as a slow model does, and the floor can still be saved" (
     if not before.spots.has(spot) { before.spots.push(spot) }
   }
 
-  expected = by_the_ticket(before)
+  expected = mirrored_by_model(before)
   if expected == before {
     expect mirror(before) == matched
   } else if expected.spots.size > 8 {

@@ -30,8 +30,8 @@ pub fn Point.distance_squared(self, other: Point) -> Int {
 
 pub fn Point.distance(self, other: Point) -> F64 { F64(@distance_squared(other)).sqrt() }
 
-pub fn Point.is_within(self, reach: Int, other: Point) -> Bool {
-  @distance_squared(other) <= reach * reach
+pub fn Point.is_within(self, radius: Int, other: Point) -> Bool {
+  @distance_squared(other) <= radius * radius
 }
 
 // The place that's `part / whole` of the way to `other`.

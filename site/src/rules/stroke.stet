@@ -78,6 +78,6 @@ pub fn Stroke.reversed(self) -> Stroke {
   Stroke { thickness: @thickness, points: @points.reversed() }
 }
 
-pub fn Stroke.passes_within(self, reach: Int, place: Point) -> Bool {
-  @points.any(point => point.is_within(reach, place))
+pub fn Stroke.passes_within(self, radius: Int, place: Point) -> Bool {
+  @points.any(point => point.is_within(radius, place))
 }

@@ -1,5 +1,5 @@
 import sim
-import ./helpers { Link, Peg, at, network_of, peg_place }
+import ./helpers { Peg, PegStretch, at, network_of, peg_place }
 import ./stroke { thickest, thinnest }
 
 // Joint 0 has an arm to joint 1, another to joint 2, and a third that leads to no spot.
@@ -37,10 +37,10 @@ fn most_in_time(network: Network, fuel: [Int], spots: [Int]) -> Int {
 }
 
 test "the whole group catches at the finale, with no line too thin or thick" (
-  links: [Link; 14],
+  stretches: [PegStretch; 14],
   pegs: List<Peg>,
 ) {
-  network = network_of(links)
+  network = network_of(stretches)
   spots = joints_at(network, pegs)
   tuned = tune(network, 0, spots)
   for i, stretch in network.stretches {
@@ -53,8 +53,11 @@ test "the whole group catches at the finale, with no line too thin or thick" (
 }
 
 // The pegs are 30 across and 40 down from each other, so these amounts of fuel often tie.
-test "no other thicknesses bring more spots into time" (links: [Link; 14], pegs: List<Peg>) {
-  network = network_of(links)
+test "no other thicknesses bring more spots into time" (
+  stretches: [PegStretch; 14],
+  pegs: List<Peg>,
+) {
+  network = network_of(stretches)
   spots = joints_at(network, pegs)
   best = most_in_time(network, tune(network, 0, spots).fuel, spots)
   for _ in 0..30 {

@@ -131,8 +131,11 @@ fn contact_of(segments: [Segment], first: Int, second: Int) -> Contact? {
 
   a = segments[first]
   b = segments[second]
-  reach = (a.thickness + b.thickness) / 2 + forgiven_gap
-  if not a.from.is_within(reach + 3 * longest_step, b.from) or not a.touches(b) { return none }
+  touching_distance = (a.thickness + b.thickness) / 2 + forgiven_gap
+  if not a.from.is_within(touching_distance + 3 * longest_step, b.from) or not a.touches(b) {
+    return none
+  }
+
   (on_first, on_second) = a.closest_points(b)
   is_crossing = a.to == b.from or a.crossing(b) is not none
   Contact { first, second, on_first, on_second, is_crossing }
