@@ -1,7 +1,7 @@
 // Paints the running flames, their sparks and the spots' flares.
 import browser
 import math { tau }
-import ../rules/show { Flare, Show, ticks_per_second }
+import ../rules/show { Flare, Show, seconds_in }
 import ../vector { Vector }
 import ./brush { disc, glow, noise, ring, streak }
 import ./lines { place_on }
@@ -36,8 +36,6 @@ pub fn paint_flames(pen: CanvasRenderingContext2D, show: Show, tick: Int) {
 
   pen.global_composite_operation = :source_over
 }
-
-fn seconds_in(ticks: Int) -> F64 { F64(ticks) / F64(ticks_per_second) }
 
 fn paint_flame(pen: CanvasRenderingContext2D, place: Vector, thickness: F64, tick: Int) {
   flicker = (seconds_in(tick) * 23.0 + place.x * 0.11 + place.y * 0.07).sin()

@@ -1,7 +1,7 @@
 // Paints the kindling that's left, and the embers and ash of what has burned.
 import browser
 import ../rules/burn { Burn }
-import ../rules/show { Fuse, ticks_per_second }
+import ../rules/show { Fuse, seconds_in, ticks_per_second }
 import ../vector { Vector }
 import ./brush { between, disc, noise, streak }
 
@@ -122,7 +122,7 @@ fn paint_halo(pen: CanvasRenderingContext2D, fuses: [Fuse], tick: Int, has_start
 }
 
 fn paint_ember(pen: CanvasRenderingContext2D, fuse: Fuse, from: Int, to: Int, age: Int, seed: Int) {
-  seconds = F64(age) / F64(ticks_per_second)
+  seconds = seconds_in(age)
   heat = max(1.0 - seconds / (cooling_seconds * (0.75 + 0.25 * noise(seed, 0))), 0.0)
   hue = (4.0 + 46.0 * heat.powi(3)).round()
   saturation = min(4.0 + 260.0 * heat, 100.0).round()

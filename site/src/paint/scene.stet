@@ -2,7 +2,7 @@
 // background, in style.css.
 import browser
 import ../rules/point { Point, floor_height, floor_width }
-import ../rules/show { Show, ticks_per_second }
+import ../rules/show { Show, seconds_in }
 import ./flames { paint_flames }
 import ./lines { paint_lines }
 import ./salamander { paint_salamander }
@@ -23,7 +23,7 @@ pub fn paint_scene(
   pen.line_join = :round
   paint_lines(pen, show.fuses, tick, start is not none)
   if start is some(place) {
-    paint_salamander(pen, place, heading, 4.0 * F64(tick) / F64(ticks_per_second))
+    paint_salamander(pen, place, heading, 4.0 * seconds_in(tick))
   }
 
   paint_rings(pen, show, pixel)

@@ -2,6 +2,7 @@
 import unicode
 
 const most_characters = 40
+const too_long = "A name has at most {most_characters} characters."
 
 // A character can have any number of accents, so its size needs a limit of its own. This one keeps
 // the pictures' links under 3,000 characters, whatever they're called.
@@ -16,9 +17,7 @@ pub fn trimmed(typed: Str) -> Text { unicode.trim(typed.replace("\n", "").replac
 // Why this trimmed text won't do, if it won't.
 pub fn refusal_of(name: Str) -> Str? {
   if unicode.trim_where(name, is_unseen).is_empty() { return "Give it a name." }
-  if name.size > most_bytes or unicode.grapheme_count(name) > most_characters {
-    return "A name has at most 40 characters."
-  }
+  if name.size > most_bytes or unicode.grapheme_count(name) > most_characters { return too_long }
 
   none
 }

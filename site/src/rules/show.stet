@@ -13,6 +13,8 @@ part lemmas/show
 // At this rate, a flame crosses the floor in six seconds along a line that's 5 thick.
 pub const ticks_per_second = 10_000
 
+pub fn seconds_in(ticks: Int) -> F64 { F64(ticks) / F64(ticks_per_second) }
+
 // A stretch as it's shown. It has no burn if the fire never reaches it.
 pub data Fuse {
   from: Point,

@@ -102,7 +102,7 @@ fn lay_through(
   proof ends_at_its_farthest(segment, from)
 }
 
-pub fn cell_of(place: Point) -> Int { place.y / cell_size * cells_across + place.x / cell_size }
+fn cell_of(place: Point) -> Int { place.y / cell_size * cells_across + place.x / cell_size }
 
 // This is more than fit on the floor, so that one row's cells aren't next to the next row's.
 const cells_across = 64
