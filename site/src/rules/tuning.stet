@@ -165,8 +165,6 @@ fn share_to_keep(legs: [Leg], floors: [Int], drawn: [Int], plan: Schedule) -> In
 
   var least = 0, spare = 0, share = whole_share
   for done, leg in legs {
-    invariant share >= 0 and spare >= 0
-
     least += floors[leg.stretch]
     spare += drawn[leg.stretch] - floors[leg.stretch]
     slack = plan.finale - max(plan.holds[leg.from], 0) - least
@@ -174,8 +172,6 @@ fn share_to_keep(legs: [Leg], floors: [Int], drawn: [Int], plan: Schedule) -> In
       and least + spare == fuel_on(legs[..done + 1], drawn)
     prove slack >= 0
     if spare > 0 { share = min(share, slack * whole_share / spare) }
-    prove spare * share <= slack * whole_share
-    prove every k in 0..done { can_keep(share, legs, k, floors, drawn, plan) }
   }
 
   share

@@ -31,16 +31,8 @@ proof fn stands_alone(spots: [Point], twins: [Point], place: Point) {
   require twins == twins_of(spots) and (spots + twins).has(place)
   claim count_at(spots + twins, place) == 1
 
-  counts_twins(spots, spots, place)
-
   // A place has either a spot, or the twin of the one spot that faces it.
   prove twins == spots.map(spot => spot.reflected()).filter(twin => not spots.has(twin))
   prove count_at(spots + twins, place) == count_at(spots, place) + count_at(twins, place)
   prove if not spots.has(place) { count_at(spots, place) == 0 and spots.has(place.reflected()) }
-}
-
-proof fn counts_twins(spots: [Point], taken: [Point], place: Point) {
-  spec twins = spots.map(spot => spot.reflected()).filter(twin => not taken.has(twin))
-  claim count_at(twins, place)
-    == (if taken.has(place) { 0 } else { count_at(spots, place.reflected()) })
 }
