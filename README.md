@@ -1,24 +1,111 @@
 # The Salamander's Ember Trail
 
-Draw in glowing kindling on an oven floor, put the salamander on a line, and mark up to eight
-spots. The page thickens and thins the approaches so that the spots flare together. Press
-**Light it**, or drag the timeline. There are three pictures to start from. **Keep** puts a show on
-a shelf, from which it can be opened again or sent as a link. Draw half of a heart, and **Mirror**
-adds the other.
+This is a web page for making small shows of fire. You draw a picture in glowing kindling on an oven
+floor, put a salamander where the fire starts, and mark up to eight spots. Fire runs faster on thin
+lines, so the page thickens and thins the lines until your spots flare together. You can then play
+the show, keep it, or send it to a friend as a link.
 
-Run it with `stet run --watch`. It's written in Stet, whose pages are experimental.
+## Run it
 
-## Its rules
+The page is written in Stet, whose pages are experimental. Run this in the project's folder, and
+open http://127.0.0.1:8080.
 
-These must always hold:
+```sh
+stet run --watch
+```
 
-- A line ends where it's let go.
-- A double click in a box or a question does only what one click does.
+It opens on a birthday cake, which is one of three pictures to start from. The panel beside the
+floor says "5 of 5 spots will flare at 5.84 s." Press **Light it** to watch.
 
-**The floor**
+## Make, light, keep and send a show
 
-- Lines are joined where their drawn edges touch or are within 2 units, on a floor of 1200 by 800.
-  Fire never jumps a wider gap.
+The floor is 1200 units wide and 800 high, and places are counted from its top left corner. If you
+draw this example by hand, your times will be a little different.
+
+1. Press **Clear the floor**. The panel says "The floor is bare. Draw something."
+2. Draw a corner in one drag, up from (300, 300) to (300, 200), and then right to (700, 200). The
+   panel says "Choose Salamander, and put it on a line."
+3. Press **Salamander**, and then the corner. The panel says "Choose Spots, and mark a few for the
+   finale."
+4. Press **Spots**, and then each end of the line. The panel says "2 of 2 spots will flare at
+   1.00 s." The short arm has been thickened, and the long one thinned.
+5. Press **Light it**, or drag the timeline to any moment.
+6. Turn off **Tune the thickness** to see the line as you drew it. The panel says "1 of 2 spots will
+   flare at 2.00 s.", and that the first is "1.50 s early." Turn it back on.
+7. Press **Keep**, type a name, and press **Keep it**. The show is now on the shelf, where **Open**
+   brings it back.
+8. Press **Copy link**, and paste the link into another tab. Whoever opens it can light the show,
+   keep it, or press **Edit a copy**. The link holds the whole show, but a friend can only open it
+   if the page is served at an address that they can reach.
+
+**Straw**, **Twig** and **Branch** draw thin, middling and thick lines, and **Erase** sweeps them
+away. If you draw half of a heart, **Mirror** adds the other half.
+
+This command takes the first four steps exactly, in a test's browser, and needs Chromium. Its answer
+is "2 of 2 spots will flare at 1.00 s.", which is followed by all that the page shows.
+
+```sh
+stet eval site/src/app.stet 'summary(open_with([[(300.0, 300.0), (300.0, 200.0), (700.0, 200.0)]], (300.0, 200.0), [(300.0, 300.0), (700.0, 200.0)]))'
+```
+
+## What's proved and tested, in brief
+
+It's proved that each spot catches when the earliest flame can reach it, and that nothing burns
+twice. It's proved that tuning moves no line, and brings as many spots into time as any thicknesses
+could. It's also proved that Mirror only adds exact reflections, and that a show reads back exactly
+from its link or its stored text.
+
+The proofs about fire and tuning take the junctions as they were found, and **it's only tested that
+lines which touch are joined, and no others.** Following the pointer, painting, the panel's words,
+double clicks and saving the floor are only tested too, as is most of what keeps a drawing or a kept
+show from being lost. [The full account](#whats-proved-and-tested-in-full) is further down.
+
+Run the proofs with `stet prove --thorough`, and the tests with `stet test --thorough --scripts`.
+
+## The rules that must always hold
+
+The first four are SPEC.md's. A *stretch* is a short, straight piece of a line. A *show* is a name,
+the lines, the salamander, the spots in order, and the tuning switch.
+
+1. Each stretch burns exactly once, starting when the earliest flame reaches it.
+2. Lines with no connection to the start stay unlit.
+3. Timing adjustments never move a line.
+4. Spots that can't be synchronized are pointed out.
+5. A line ends where it's let go.
+6. A double click in a box or a question does only what one click does.
+7. Mirror never moves, changes or removes a line or a spot.
+8. Each line that Mirror adds is the exact reflection of one that was there.
+9. A show that's kept or sent comes back exactly, point for point, and so burns exactly as it did.
+10. Only Remove, or a replacement that was agreed to, changes or loses a kept show.
+11. No link, whatever it holds, changes the floor or the shelf until Keep or Edit a copy is pressed.
+12. Edit a copy never replaces a drawing that's nowhere else, unless that's agreed to.
+13. A link that's made now opens in every later version.
+
+## The other rules
+
+### Drawing and pressing
+
+- Drawing, erasing and placing need a pointer. A keyboard can choose a picture, mirror, undo, switch
+  tuning, play and scrub.
+- A line's end is rounded to the nearest whole unit. A press that never gets more than 5 units from
+  where it began draws nothing. For both of those, a pointer that's off the floor counts as on the
+  wall. So a drag that overshoots the edge goes on along the wall, and the line isn't broken.
+- The salamander or a spot goes on the line whose drawn edge is closest to the press. The eraser
+  takes the whole of any line that it's swept across, and none that its trail doesn't touch.
+- A press has a *reach* of 18 pixels, but from 20 to 60 units. With Spots, it removes the closest
+  spot within reach whose ring it's inside, or that's on the line that it would mark, and no farther
+  along that line than the reach. Any other press marks a spot, or is refused. The way along a line
+  is measured from where it's closest to the press, and may cross the join of a line that ends just
+  where it began. A press on a point that two lines share is on both.
+- The rule on double clicks covers double taps too. It goes for a box's buttons, for a message's
+  Dismiss, and for a click outside a box. After such a click, presses within 24 pixels of it are
+  ignored for half a second, or until a key or anywhere else is pressed.
+
+### How fire spreads
+
+- Lines are joined where their drawn edges touch or are within 2 units, and fire never jumps a wider
+  gap. That goes by the drawn thickness, so a thickened line doesn't light what it now overlaps, and
+  tuning never changes which lines burn.
 - A flame lights every line that it touches as it passes, in either direction, and that includes
   its own. It makes no difference where the pen was lifted.
 - Lines that run side by side are joined about every 30 units, so one may trail the other. It trails
@@ -27,81 +114,47 @@ These must always hold:
   it can. Two Twigs that burn along together are usually about 0.03 s apart.
 - A spot waits for the flame on its own line, within that rule on trailing. So where lines overlap,
   another flame may pass it before it flares.
-- Junctions go by the drawn thickness, so a thickened line doesn't light what it now overlaps.
-  Tuning never changes which lines burn.
-- Drawing, erasing and placing need a pointer. A keyboard can choose a picture, mirror, undo, switch
-  tuning, play and scrub.
-- A drag that leaves the floor goes on along the wall, so that overshooting the edge doesn't break
-  the trail.
-- A line ends where it's let go, to the nearest whole unit, or on the wall if that's off the floor.
-  A press that never gets more than 5 units from where it began draws nothing. For that too, a
-  pointer that's off the floor counts as on the wall.
-- The salamander or a spot goes on the line whose drawn edge is closest to the press. The eraser
-  takes the whole of any line that it's swept across, and none that its trail doesn't touch.
-- A press has a *reach* of 18 pixels, but from 20 to 60 units. With Spots, it removes the closest
-  spot within reach whose ring it's inside, or that's on the line that it would mark, and no farther
-  along that line than the reach. Any other press marks a spot, or is refused. The way along a line
-  is measured from where it's closest to the press, and may cross the join of a line that ends just
-  where it began. A press on a point that two lines share is on both.
-- A double click or double tap in a box or a question does only what one click does. That goes for
-  its buttons, for a message's Dismiss, and for a click outside a box. After such a click, presses
-  within 24 pixels of it are ignored for half a second, or until a key or anywhere else is pressed.
-- The floor takes a load of at most 40 million, on every device. A line that would pass that is
-  refused whole, and nothing changes. A floor that was saved with more still opens, however long
-  that takes, and allows everything but new lines, drawn or mirrored, until enough is erased.
+
+### Labels and the salamander
+
 - A spot's label has the number and the verdict that the panel gives it. It lies whole on the floor,
   and covers no other label and no ring. It goes above its spot, or below at the top wall, and only
   moves if a ring, another label or another's pointer is there. It then stays near, and a dashed
   white pointer ties it to its ring. In a tight crowd, a pointer may cross another, or a ring, or
-  pass behind a label. Labels don't shift while the show plays.
-- A label is left out, with its pointer, for the 2.4 s that its own spot flares. Nothing else hides
-  it.
-- The floor is saved in the browser after each change, and all of its tabs share that one floor.
-  Undo goes back 100 steps, including another tab's. A reload forgets those steps, and turns tuning
-  back on. A crash of the browser can lose the latest drawing, up to about a minute of it.
-- If the browser has no room for the floor, the page says so, and that tab doesn't follow the others
-  until it has saved. It saves as soon as Remove has made enough room. Room that's made by another
-  tab or by a replacement does as well, unless another tab has saved a floor since.
+  pass behind a label.
+- Labels don't shift while the show plays. One is left out, with its pointer, for the 2.4 s that its
+  own spot flares, and nothing else hides it.
 - The salamander turns about its nose, as little as it can from facing right, until it lies on the
   floor and clear of the kindling. If it can, it also leaves room to wriggle, and for lines to be
   thickened. Where there's no room, it keeps to the floor first, and then as little of it as can be
   lies on kindling. Only its head, which has to meet a line, is let off. It turns in steps of 5
   degrees, and with its nose on a wall a foot may have to rest on its line.
 
-## Mirror
+### Saving the floor
 
-These must always hold:
+- The floor is saved in the browser after each change, and all of its tabs share that one floor.
+  Undo goes back 100 steps, including another tab's. A reload forgets those steps, and turns tuning
+  back on. A crash of the browser can lose the latest drawing, up to about a minute of it.
+- If the browser has no room for the floor, the page says so, and that tab doesn't follow the others
+  until it has saved. It saves as soon as Remove has made enough room. Room that's made by another
+  tab or by a replacement does as well, unless another tab has saved a floor since.
 
-- Mirror never moves, changes or removes a line or a spot.
-- Each line that it adds is the exact reflection of one that was there.
-
-**What it adds**
+### Mirror
 
 - Each line gets a copy of its own thickness, in which (x, y) becomes (1200 − x, y). It gets none if
   that reflection was on the floor at the press, point for point in either direction, and at that
   thickness. So a line that was drawn twice is copied twice.
 - Each spot gets a twin at its reflected place, unless a spot is exactly there. Twins are numbered
-  after the other spots, in the same order.
-- Copies and twins are then like any other lines and spots.
+  after the other spots, in the same order. Copies and twins are then like any other lines and
+  spots.
 - The salamander keeps its place, though it turns to keep off a copy as it would off any line. The
   tuning switch and the chosen tool stay as they are.
-- It's one step to undo. With nothing to add, it says "Both sides already match.", and makes no
-  step. It's disabled on a bare floor, and a visit doesn't have it.
+- Mirror is one step to undo. With nothing to add, it says "Both sides already match.", and makes no
+  step. It's disabled on a bare floor.
 - If the twins would make more than eight spots, or the copies would pass the limit on kindling, it
   is refused whole. It says so, and nothing changes.
 
-## The shelf and links
-
-A *show* is a name, the lines, the salamander, the spots in order, and the tuning switch. These must
-always hold:
-
-- A show that's kept or sent comes back exactly, point for point, and so burns exactly as it did.
-- Only Remove, or a replacement that was agreed to, changes or loses a kept show.
-- No link, whatever it holds, changes the floor or the shelf until Keep or Edit a copy is pressed.
-- Edit a copy never replaces a drawing that's nowhere else, unless that's agreed to.
-- A link that's made now opens in every later version.
-
-**The shelf**
+### The shelf
 
 - Keep asks for a name, and keeps what was on the screen when it was pressed. It's disabled on a
   bare floor, and refuses one that's over the limit on kindling. If the browser can't store the
@@ -118,25 +171,29 @@ always hold:
 - Open puts a show on the floor as one step to undo, and sets the tuning switch, which Undo leaves
   alone. Copy link shows the link, to be copied by hand, if the browser refuses.
 
-**Links**
+### Links and visits
 
 - A link has the whole show after its "#", in unaccented letters, digits, "-" and "_". Opening one,
-  or pasting it into a tab's address, starts a *visit*, at 0.00 s and with no tools, pictures or
-  shelf. The visitor's own floor, switch, shelf and steps to undo stay as they were, and still
-  follow other tabs. A reload starts the visit again.
+  or pasting it into a tab's address, starts a *visit*, at 0.00 s and with no tools, Mirror,
+  pictures or shelf. The visitor's own floor, switch, shelf and steps to undo stay as they were, and
+  still follow other tabs. A reload starts the visit again.
 - In a visit, Keep and Edit a copy take the tuning switch as the visitor has left it. Edit a copy
   and Back to my floor end the visit, and take the link out of the address.
 - Edit a copy first asks "Replace your own drawing?", unless the visitor's floor is bare, or has
   exactly the lines, salamander and spots of one of the three pictures, a kept show or the visited
-  show. Their order counts, and the tuning switch doesn't. Replace is one step to undo, which brings
-  back the floor as it was at the answer. Cancel changes nothing. If the visit ends or changes, the
-  question goes, and nothing is replaced. Open, the pictures and Clear the floor don't ask.
-  In a tab that couldn't save, it also asks if the floor that's stored is nowhere else.
+  show. Their order counts, and the tuning switch doesn't. In a tab that couldn't save, it also asks
+  if the floor that's stored is nowhere else. Open, the pictures and Clear the floor don't ask.
+- Replace is one step to undo, which brings back the floor as it was at the answer. Cancel changes
+  nothing. If the visit ends or changes, the question goes, and nothing is replaced.
 - A link is damaged if it's cut short or changed, has a bare floor, or breaks a rule of the floor or
   of names. That, or too much kindling, starts no visit. The page shows the visitor's floor, and
   says why until the message is dismissed, which takes the link out of the address.
 
-## The limit on kindling
+### The limit on kindling
+
+The floor takes a *load* of at most 40 million, on every device. A line that would pass that is
+refused whole, and nothing changes. A floor that was saved with more still opens, however long that
+takes, and allows everything but new lines, drawn or mirrored, until enough is erased.
 
 Lines take far longer to join where they're crowded, so the load counts crowding as well as length.
 The floor is ruled into squares of 10 units. **The load is the length of kindling in each square,
@@ -154,15 +211,14 @@ that machine, a floor that was saved with 900 sweeps in the patch takes about 35
 them is refused in 0.1 s. A link that's made by hand can have lines up to 16 thick, and a crowded
 floor of those took about half as long again as the same in Branches.
 
-## What's proved and tested
+## What's proved and tested, in full
 
-The proofs are in site/src/rules, site/src/labels.stet and site/src/app.stet. They begin with a
-gesture that's let go, and follow the drawing to its link, its show and its labels. Following the
-pointer, painting and the panel's words are only tested.
+The claims are in site/src/rules, site/src/labels.stet, site/src/labels and site/src/app.stet. They
+begin with a gesture that's let go, and follow the drawing to its link, its show and its labels.
 
-**Proved:**
+### Proved
 
-- **Gestures** (`Gesture.finish`). No gesture leaves a line of no length, more than eight spots, two
+- **Gestures** (`Gesture.let_go`). No gesture leaves a line of no length, more than eight spots, two
   spots in one place, or a spot or the salamander off the lines. Placing those changes no line, and
   drawing only adds its own. A saved floor is checked against these rules of the floor each time
   it's read.
@@ -170,10 +226,10 @@ pointer, painting and the panel's words are only tested.
   at the place where it's let go. It's refused as too short only if nothing has been drawn yet, and
   that place is within 5 units of its start. Finding that place on the floor, and following the
   moves before it, are only tested.
-- **Removing a spot** (`Gesture.finish`). A press removes at most one spot, and only one within
+- **Removing a spot** (`Gesture.let_go`). A press removes at most one spot, and only one within
   reach. That spot is on a line through the point that would be marked, unless the press is inside
   its ring. The way along the line, the ring's size, and that the closest does go, are only tested.
-- **The limit** (`Gesture.finish`). A line is taken if the floor is then within the limit, and
+- **The limit** (`Gesture.let_go`). A line is taken if the floor is then within the limit, and
   refused if not. Erasing is never refused. Adding up the load is only tested.
 - **Mirror** (`mirror`, `copies_of`, `twins_of`). It leaves every line and spot, their order and the
   salamander's place as they were. Each line that it adds is the exact reflection of one that was
@@ -181,11 +237,11 @@ pointer, painting and the panel's words are only tested.
   keeps the rules of the floor. It's refused only if there's nothing to add, or if it would pass
   eight spots or the limit on kindling. The order of the twins, and that each line gets just one
   copy, are only tested.
-- **Joining the lines** (`weave`). Lines are cut into short, straight *stretches* for the fire to
-  run along. Every drawn line is there whole and once, at its own thickness and in its own place,
-  with junctions rounded to whole units. All that's added is a short bridge between two lines that
-  were found to touch. **That lines which touch are joined, and no others, is only tested.** The
-  next three rules take the junctions as they were found.
+- **Joining the lines** (`weave`). Lines are cut into stretches for the fire to run along. Every
+  drawn line is there whole and once, at its own thickness and in its own place, with junctions
+  rounded to whole units. All that's added is a short bridge between two lines that were found to
+  touch. **That lines which touch are joined, and no others, is only tested.** The next three rules
+  take the junctions as they were found.
 - **The fire** (`Show.new`, `Burn.eaten`). Each spot, and each end of a stretch, catches exactly
   when the earliest flame can get there, or stays unlit if nothing joins it to the salamander. A
   flame's time is the length times the thickness. That holds for the tuned show and for the time
@@ -220,45 +276,50 @@ pointer, painting and the panel's words are only tested.
 A proof says nothing of a call that panics or never ends. That the tuner always gives an answer, and
 that there's always room for every label, are only tested.
 
-**Only tested:**
+### Only tested
 
-- The rules about touching, gaps and trailing, against a slow model on generated drawings, both as
+A *slow model* is a plain, separate way to work out an answer, which a test compares with the page's
+own on generated input.
+
+- **Touching.** The rules about touching, gaps and trailing are tested against a slow model, both as
   drawn and after tuning (touching.tests).
-- The load, against a slow model, and that erasing never adds to it (load.tests). That ten kinds of
-  scribble, drawn up to the limit, have at most 300,000 pairs of steps that touch (weave.tests). The
-  times above were measured by hand.
-- That a label which has moved is near its spot and tied to it, and had something in its way,
-  against a slow model on generated crowds of spots (labels.tests).
-- That the tuner changes lines gently, and which group it picks when two are as large.
-- That a press places the salamander or a spot, and on which line. What the eraser takes, and that
-  the three pictures keep the gestures' rules and have every spot in time.
-- Which spot a press removes, against a slow model on generated lines (gesture.tests). The rings'
-  size and the ends of lines, in Chromium (hand.tests).
-- That a second click or tap in any box changes nothing, in Chromium (double_click.tests).
-- The page, in Chromium: its buttons, Undo and Redo, the panel's words, the timeline's marks and
-  the floor's fit in a window (app.tests), and saving, with two tabs, with no room, or once room is
-  made. That a refused line changes nothing, and that a floor over the limit can still be used
-  (studio.tests).
-- Mirror, against a slow model on generated floors (mirror.tests). Its button, its one step to undo,
-  its messages and the floor's place, in Chromium (toolbar.tests).
-- That a link which is cut anywhere or has any one character changed is damaged, that the pictures'
-  links are under 3,000 characters, and that the first version's links and stored shows open
-  (link.tests, kept.tests). It's only proved of the seal inside a link that it shows any cut.
-- The shelf and visits, in Chromium: two tabs, no room, a damaged show and the question that hides
-  the name's box (shelf.tests), copying (copy_link.tests), and that a link changes neither floor nor
-  shelf, and a visit's fit in a window (visit.tests). That the shelf outlasts a crash of the browser
-  is left to Stet's storage.
-- That the salamander is on the floor and clear of the kindling if there's room with 3 units to
-  spare, against a slow model on generated lines (posture.tests).
-- The embers, sparks and flares, the eraser's trail, where the salamander's nose is, and that a
-  moment looks the same however it's reached (floor.tests). That labels and pointers are painted
-  whole and in their places, or left out for a flare (spots.tests). Those tests sample pixels, and
-  don't compare whole pictures or read each letter. How the salamander looks has no tests.
+- **The load** is tested against a slow model, and so is that erasing never adds to it (load.tests).
+  Ten kinds of scribble, drawn up to the limit, are tested to have at most 300,000 pairs of steps
+  that touch (weave.tests). The times under "The limit on kindling" were measured by hand.
+- **Tuning.** It's only tested that the tuner changes lines gently, which group it picks when two
+  are as large, and that the three pictures have every spot in time.
+- **Presses.** It's only tested that a press places the salamander or a spot, and on which line,
+  what the eraser takes, and that the three pictures keep the gestures' rules. Which spot a press
+  removes is tested against a slow model (gesture.tests). The reach, the rings' size and the ends of
+  lines are tested in Chromium (hand.tests), and so is that a second click or tap in any box changes
+  nothing (double_click.tests).
+- **Mirror** is tested against a slow model (mirror.tests). Its button, its one step to undo and its
+  messages are tested in Chromium (toolbar.tests).
+- **The page.** Its buttons, Undo and Redo, the panel's words, the timeline's marks, the floor's
+  place and fit in a window, and the example above are tested in Chromium (app.tests).
+- **Saving** is tested with two tabs, with no room, and once room is made. So is that a refused line
+  changes nothing, and that a floor over the limit can still be used (studio.tests).
+- **Links.** It's tested that a link which is cut anywhere or has any one character changed is
+  damaged, that the pictures' links are under 3,000 characters, and that the first version's links
+  and stored shows open (link.tests, kept.tests). It's only proved of the seal inside a link that it
+  shows any cut.
+- **The shelf and visits.** Tests in Chromium cover two tabs, no room, a damaged show, the question
+  that hides the name's box (shelf.tests), and copying (copy_link.tests). They check that a link
+  changes neither floor nor shelf, and that a visit fits in a window (visit.tests). That the shelf
+  outlasts a crash of the browser is left to Stet's storage.
+- **Labels and the salamander.** Slow models check that a label which has moved is near its spot,
+  is tied to it, and had something in its way (labels.tests), and that the salamander is on the
+  floor and clear of the kindling if there's room with 3 units to spare (posture.tests).
+- **Painting.** Tests look at the embers, sparks and flares, the eraser's trail and the salamander's
+  nose, and check that a moment looks the same however it's reached (floor.tests). They check that
+  a ring is painted at its size, and that labels and pointers are painted whole and in their places,
+  or left out for a flare (spots.tests). Those tests sample pixels, and don't compare whole pictures
+  or read each letter. How the salamander looks has no tests.
 
 ## Parts
 
-It uses Stet's look, icons, storage, router, dialogs, toasts and undo. It leaves out extra/zoomable,
-since a drag has to draw, and extra/data_table, since the spots are a short list of sentences and
-the shelf is a list of pictures in one order. A bad link's message isn't a toast, since it has to
-stay until it's read, and would cover the shelf. The shelf doesn't use `storage.records`, which
-shows a change before it knows that there's room for it.
+The page uses Stet's look, icons, storage, router, dialogs, toasts and undo. It leaves out
+extra/zoomable, since a drag has to draw, and extra/data_table, since the spots are a short list of
+sentences and the shelf is a list of pictures in one order. A bad link's message isn't a toast,
+since it has to stay until it's read, and would cover the shelf. The shelf doesn't use
+`storage.records`, which shows a change before it knows that there's room for it.

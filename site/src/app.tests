@@ -1,10 +1,35 @@
 import test_tabs { BrowserTab, css, open_tab, wait }
 import ./helpers {
-  candle, chosen, drag_through, keep_as, line_count, open_bare, open_corner, scale, summary,
-  use_tool,
+  candle, chosen, drag_through, is_visiting, keep_as, line_count, open_bare, open_corner, scale,
+  summary, use_tool,
 }
 
 with test_tabs
+
+test "README.md's example goes as it says" {
+  set_time_limit(120s)
+  tab = open_tab("/")
+  expect summary(tab) == "5 of 5 spots will flare at 5.84 s."
+  tab.click("Clear the floor")
+  expect summary(tab) == "The floor is bare. Draw something."
+  drag_through(tab, [(300.0, 300.0), (300.0, 200.0), (700.0, 200.0)])
+  expect summary(tab) == "Choose Salamander, and put it on a line."
+  use_tool(tab, "Salamander", [(300.0, 200.0)])
+  expect summary(tab) == "Choose Spots, and mark a few for the finale."
+  for end in [(300.0, 300.0), (700.0, 200.0)] { use_tool(tab, "Spots", [end]) }
+  expect summary(tab) == "2 of 2 spots will flare at 1.00 s."
+  tab.click("Light it")
+  expect tab.is_visible("Pause")
+  tab.click("Tune the thickness")
+  expect tab.texts(css(".summary, .spots .astray"))
+    == ["1 of 2 spots will flare at 2.00 s.", "1.50 s early."]
+  tab.click("Tune the thickness")
+  keep_as(tab, "Corner")
+  tab.click("Copy link")
+  (_, fragment) = (tab.copied() else "").cut('#')
+  other = open_tab("/#{fragment else ""}")
+  expect is_visiting(other) and summary(other) == "2 of 2 spots will flare at 1.00 s."
+}
 
 test "the show plays, pauses, ends and can be lit again" {
   set_time_limit(120s)
