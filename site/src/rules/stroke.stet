@@ -54,8 +54,9 @@ pub fn Stroke.extended_to(take self, target: Point) -> Stroke {
   longer
 }
 
-// Adds the steps from the last of these points to the target.
-pub fn step_to(edit points: List<Point>, target: Point) {
+// Adds the steps from the last of these points to the target. It's inline, since reading a link
+// comes here for every point.
+pub inline fn step_to(edit points: List<Point>, target: Point) {
   require points.size > 0
   claim points.last() == target and points.starts_with(old points)
   claim every i in (old points).size..points.size { is_step(points[i - 1], points[i]) }
